@@ -1,0 +1,45 @@
+// Times in a service day, and lengths of time. Nothing here knows that a day has 24 hours, so
+// nothing can wrap around at midnight.
+
+// A length of time, or a time counted from the midnight that begins the service day. The limit is
+// 136 years, which keeps every sum in range.
+pub type Seconds = Int where 0 <= it <= 0xffff_ffff
+
+// Reads H:MM or H:MM:SS, where the hours may be 24 or more.
+pub fn parse_time(text: Str) -> Seconds? {
+  (hours, some(rest)) = text.cut(':') else return none
+  (minutes, seconds) = rest.cut(':')
+  time_of(
+    try parse_number(hours),
+    try parse_sixtieths(minutes),
+    try parse_sixtieths(seconds else "00"),
+  )
+}
+
+// Reads a whole number of minutes.
+pub fn parse_minutes(text: Str) -> Seconds? { Seconds.of(try parse_number(text) * 60) }
+
+fn time_of(hours: Seconds, minutes: Sixtieths, seconds: Sixtieths) -> Seconds? {
+  Seconds.of(hours * 3600 + minutes * 60 + seconds)
+}
+
+type Sixtieths = Int where 0 <= it < 60
+
+fn parse_sixtieths(text: Str) -> Sixtieths? {
+  if text.size != 2 { return none }
+  Sixtieths.of(try parse_number(text))
+}
+
+fn parse_number(text: Str) -> Seconds? { Seconds.of(try text.parse_digits(10)) }
+
+// Writes HH:MM, and adds :SS if the seconds aren't 0.
+pub fn format_time(time: Seconds) -> Text {
+  text = "{(time / 3600).zero_pad(2)}:{(time / 60 % 60).zero_pad(2)}"
+  if time % 60 == 0 { text } else { "{text}:{(time % 60).zero_pad(2)}" }
+}
+
+// Writes a number of seconds as minutes, as in "75 min" or "2 min 30 s".
+pub fn format_length(seconds: Int) -> Text {
+  text = "{(seconds / 60).with_commas()} min"
+  if seconds % 60 == 0 { text } else { "{text} {seconds % 60} s" }
+}

@@ -1,0 +1,49 @@
+test "a time is read with or without its seconds" {
+  expect parse_time("0:00") == 0
+  expect parse_time("6:05") == 21_900
+  expect parse_time("06:05:09") == 21_909
+}
+
+test "a time after midnight stays late in the day" {
+  expect parse_time("24:00") == 86_400
+  expect parse_time("25:10") == 90_600
+  expect parse_time("100:00") == 360_000
+  expect format_time(90_600) == "25:10"
+}
+
+test "anything else isn't a time" {
+  text = each(
+    "",
+    "6",
+    "6:5",
+    "6:60",
+    "6:005",
+    ":05",
+    "6:05:",
+    "6:05:60",
+    "6:05:00:00",
+    "-1:00",
+    "+6:05",
+    "6:05pm",
+    "6.05",
+    "1193047:00",
+    "99999999999999999999:00",
+  )
+  expect parse_time(text) is none
+}
+
+test "a time reads back as it was written" (time: Seconds) {
+  expect parse_time(format_time(time)) == time
+}
+
+test "minutes are whole, and never negative" {
+  expect parse_minutes("0") == 0
+  expect parse_minutes("90") == 5400
+  expect parse_minutes(each("", "-5", "1.5", "5m", "71582789", "9223372036854775807")) is none
+}
+
+test "a length is written in minutes" {
+  expect format_length(0) == "0 min"
+  expect format_length(150) == "2 min 30 s"
+  expect format_length(90_000) == "1,500 min"
+}
