@@ -1,0 +1,55 @@
+// Small generated service days, and a slow model of the spec that shares no logic with the program.
+import ./timetable { Timetable, Travel, Trip }
+
+// Few places and coarse times, so that ties and exact fits are common.
+pub type Place = a | b | c
+pub type Slot = Int where 0 <= it <= 11
+pub type Steps = Int where 0 <= it <= 2
+pub data SampleTrip { from: Place, slot: Slot, to: Place, extra: Steps }
+
+pub data Day {
+  trips: List<SampleTrip>,
+  deadheads: [[Steps?; 3]; 3],
+  layovers: [Steps?; 3],
+  default_layover: Steps,
+}
+
+// The day begins at 21:00 and goes in half hours, so that it crosses midnight.
+const step = 1800
+const first_start = 21 * 3600
+
+pub fn Day.timetable(self) -> Timetable {
+  var trips = List<Trip>()
+  for index, trip in @trips {
+    start = first_start + trip.slot * step
+    end = start + (1 + trip.extra) * step
+    trips.push(Trip { id: "t{index}", from: trip.from.name, start, to: trip.to.name, end })
+  }
+
+  Timetable.of(trips)
+}
+
+pub fn Day.travel(self) -> Travel {
+  var travel = Travel { default_layover: @default_layover * step }
+  for from in Place.all {
+    if @layovers[Int(from)] is some(steps) { travel.layovers[from.name] = steps * step }
+    for to in Place.all {
+      if @deadheads[Int(from)][Int(to)] is some(steps) {
+        travel.deadheads.get_or_insert(from.name, Map())[to.name] = steps * step
+      }
+    }
+  }
+
+  travel
+}
+
+fn place_number(name: Str) -> Int { Int(Place.from_name(name) else panic("not a sample place")) }
+
+// "One trip may follow another only if there's time for both the deadhead and the layover, and a
+// missing travel time between different places means that the connection can't be made."
+pub fn Day.may_follow(self, earlier: Trip, later: Trip) -> Bool {
+  deadhead = @deadheads[place_number(earlier.to)][place_number(later.from)]
+  if deadhead is none and earlier.to != later.from { return false }
+  layover = @layovers[place_number(earlier.to)] else @default_layover
+  later.start - earlier.end >= ((deadhead else 0) + layover) * step
+}
