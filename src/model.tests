@@ -53,3 +53,19 @@ pub fn Day.may_follow(self, earlier: Trip, later: Trip) -> Bool {
   layover = @layovers[place_number(earlier.to)] else @default_layover
   later.start - earlier.end >= ((deadhead else 0) + layover) * step
 }
+
+// The bus from "west" can only run "first", and the one from "east" can run either. So the day
+// takes two buses, but three if "east", which arrives sooner, is given "first".
+pub fn greedy_trap() -> (Timetable, Travel) {
+  var travel = Travel {}
+  travel.deadheads["East"] = Map.of_pairs([("North", 1), ("South", 2)])
+  travel.deadheads["West"] = Map.of_pairs([("North", 1)])
+  timetable = Timetable.of([
+    Trip { id: "east", from: "Hub", start: 0, to: "East", end: 10 },
+    Trip { id: "west", from: "Hub", start: 1, to: "West", end: 11 },
+    Trip { id: "first", from: "North", start: 20, to: "Hub", end: 30 },
+    Trip { id: "second", from: "South", start: 21, to: "Hub", end: 31 },
+  ])
+
+  (timetable, travel)
+}
