@@ -1,4 +1,5 @@
 // Small generated service days, and a slow model of the spec that shares no logic with the program.
+import random
 import ./timetable { Timetable, Travel, Trip }
 
 // Few places and coarse times, so that ties and exact fits are common.
@@ -68,4 +69,49 @@ pub fn greedy_trap() -> (Timetable, Travel) {
   ])
 
   (timetable, travel)
+}
+
+// The fewest buses, by the textbook matching algorithm on every pair of trips.
+pub fn Day.fleet_by_matching(self) -> Int {
+  trips = @timetable().trips
+  var previous = List<Int?>.filled(trips.size, none)
+  for trip in 0..trips.size {
+    var seen = Set<Int>()
+    _ = @find_successor(trips, trip, edit previous, edit seen)
+  }
+
+  previous.count(trip => trip is none)
+}
+
+fn Day.find_successor(
+  self,
+  trips: [Trip],
+  trip: Int,
+  edit previous: List<Int?>,
+  edit seen: Set<Int>,
+) -> Bool {
+  for next in 0..trips.size {
+    if seen.has(next) or not @may_follow(trips[trip], trips[next]) { continue }
+    seen.add(next)
+    if previous[next] is some(other)
+        and not @find_successor(trips, other, edit previous, edit seen) {
+      continue
+    }
+
+    previous[next] = trip
+    return true
+  }
+
+  false
+}
+
+// The same day with other trips, since generated lists are seldom long enough to need many rounds.
+pub fn Day.with_random_trips(self, seed: u64, count: Size) -> Day {
+  var rng = random.new(seed), trips = List<SampleTrip>()
+  for _ in 0..count {
+    (from, to) = (Place.all[rng.below(3)], Place.all[rng.below(3)])
+    trips.push(SampleTrip { from, slot: rng.below(12), to, extra: rng.below(3) })
+  }
+
+  Day { ..self, trips }
 }
