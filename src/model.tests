@@ -115,3 +115,19 @@ pub fn Day.with_random_trips(self, seed: u64, count: Size) -> Day {
 
   Day { ..self, trips }
 }
+
+// The fewest buses, by trying each trip on every bus. This knows nothing about matching.
+pub fn Day.fleet_by_trying_all(self) -> Int { @fewest_buses(@timetable().trips, []) }
+
+fn Day.fewest_buses(self, trips: [Trip], last_trips: List<Trip>) -> Int {
+  trip = trips.first() else return last_trips.size
+  var fewest = @fewest_buses(trips[1..], last_trips + [trip])
+  for bus, last in last_trips {
+    if not @may_follow(last, trip) { continue }
+    var after = copy last_trips
+    after[bus] = trip
+    fewest = min(fewest, @fewest_buses(trips[1..], after))
+  }
+
+  fewest
+}

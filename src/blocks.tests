@@ -1,0 +1,57 @@
+import ./clock
+import ./model { Day }
+import ./timetable { Trip }
+
+// Builds the day's blocks, checks that they can be run, and returns how many there are.
+fn checked_fleet(day: Day) -> Int {
+  timetable = day.timetable()
+  blocks = build_blocks(timetable, day.travel())
+  expect blocks.flat_map(block => block).sorted()
+    == List<Size>.filled_by(day.trips.size, trip => trip)
+  for block in blocks {
+    for at in 1..block.size {
+      expect day.may_follow(timetable.trips[block[at - 1]], timetable.trips[block[at]])
+    }
+  }
+
+  blocks.size
+}
+
+test "no way of sharing out the trips takes fewer buses" (rules: Day, seed: u64) {
+  day = rules.with_random_trips(seed, 8)
+  expect checked_fleet(day) == day.fleet_by_trying_all()
+}
+
+test "any day's blocks can be run, and are as few as the textbook algorithm's" (day: Day) {
+  expect checked_fleet(day) == day.fleet_by_matching()
+}
+
+fn trip(from: Str, start: Str, to: Str, end: Str) -> Trip {
+  (some(start_time), some(end_time)) =
+    (clock.parse_time(start), clock.parse_time(end)) else panic("not a time")
+  Trip { id: start, from, start: start_time, to, end: end_time }
+}
+
+fn blocks_of(take trips: List<Trip>, travel: Travel = Travel {}) -> List<List<Size>> {
+  build_blocks(Timetable.of(trips), travel)
+}
+
+test "no trips need no buses" { expect blocks_of([]).is_empty() }
+
+test "the layover and the deadhead both have to fit, to the second" {
+  var travel = Travel { default_layover: 300 }
+  travel.deadheads["B"] = Map.of_pairs([("C", 600)])
+  first = trip("A", "6:00", "B", "7:00")
+  expect blocks_of([first, trip("C", "7:15:00", "A", "8:00")], travel) == [[0, 1]]
+  expect blocks_of([first, trip("C", "7:14:59", "A", "8:00")], travel) == [[0], [1]]
+}
+
+test "no wait is long enough if the travel time is missing" {
+  expect blocks_of([trip("A", "6:00", "B", "7:00"), trip("C", "900:00", "A", "901:00")]).size == 2
+}
+
+test "a trip after midnight follows the evening, and never leads to the morning" {
+  owl = trip("B", "25:10", "C", "25:40")
+  expect blocks_of([owl, trip("A", "23:00", "B", "23:50")]) == [[0, 1]]
+  expect blocks_of([owl, trip("C", "6:00", "A", "7:00")]) == [[0], [1]]
+}
