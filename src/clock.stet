@@ -3,7 +3,10 @@
 
 // A length of time, or a time counted from the midnight that begins the service day. The limit is
 // 136 years, which keeps every sum in range.
-pub type Seconds = Int where 0 <= it <= 0xffff_ffff
+pub type Seconds = Int where 0 <= it <= max_seconds
+
+const max_seconds = 0xffff_ffff
+pub const max_minutes = max_seconds / 60
 
 // Reads H:MM or H:MM:SS, where the hours may be 24 or more.
 pub fn parse_time(text: Str) -> Seconds? {

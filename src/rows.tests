@@ -1,0 +1,35 @@
+fn names_in(text: Str) -> List<Text> {
+  read_rows(text, ["place"]).map(row => copy row.name("place"))
+}
+
+test "a spreadsheet's export is read" {
+  text = "\u{feff}Note, Place \r\nx, Hub \r\n\r\n,\r\ny,\"Mill, North\"\r\n"
+  expect names_in(text) == ["Hub", "Mill, North"]
+}
+
+test "a mistake comes with its line" {
+  missing = "the header has no column \"place\" (it needs place)"
+  expect names_in(each("", "stop\nHub")) fails Mistake { line: 1, message: missing }
+  expect names_in("place,note\n\nHub,\n ,x") fails Mistake {
+    line: 4,
+    message: "\"place\" is blank",
+  }
+
+  expect names_in("place,note\nHub") fails Mistake { line: 2, .. }
+  expect names_in("place\nHub\n\"Mill") fails Mistake { line: 3, .. }
+  expect names_in("place,Place\nHub,Mill") fails Mistake { line: 1, .. }
+}
+
+test "cells are read as times and as minutes" {
+  row = read_rows("a,b\n25:10,5", ["a", "b"])[0]
+  expect row.time("a") == 90_600 and row.minutes("b") == 300
+  expect row.time("b") fails Mistake {
+    line: 2,
+    message: "b \"5\" isn't a time such as 6:05, 25:10 or 25:10:30",
+  }
+
+  expect row.minutes("a") fails Mistake {
+    line: 2,
+    message: "a \"25:10\" isn't a whole number from 0 to 71,582,788",
+  }
+}
