@@ -1,0 +1,32 @@
+test "each block lists its activities, and the fleet comes last" {
+  evening: List<Activity> = [
+    Activity { kind: :trip("7"), from: "Hub", start: 82_800, to: "Mill", end: 85_800 },
+    Activity { kind: :layover, from: "Mill", start: 85_800, to: "Mill", end: 86_100 },
+    Activity { kind: :empty, from: "Mill", start: 86_100, to: "Pier", end: 87_300 },
+    Activity { kind: :wait, from: "Pier", start: 87_300, to: "Pier", end: 88_200 },
+    Activity { kind: :trip("8"), from: "Pier", start: 88_200, to: "Hub", end: 90_600 },
+  ]
+  short: List<Activity> = [Activity { kind: :trip("9"), from: "A", start: 30, to: "B", end: 120 }]
+  expect report([evening, short]) == """
+    Block 1: 23:00 to 25:10, 2 trips, 20 min empty
+      23:00  23:50  50 min  trip 7     Hub -> Mill
+      23:50  23:55   5 min  layover    at Mill
+      23:55  24:15  20 min  empty run  Mill -> Pier
+      24:15  24:30  15 min  wait       at Pier
+      24:30  25:10  40 min  trip 8     Pier -> Hub
+
+    Block 2: 00:00:30 to 00:02, 1 trip, 0 min empty
+      00:00:30  00:02  1 min 30 s  trip 9  A -> B
+
+    Minimum fleet: 2 buses for 3 trips, 20 min empty
+
+    """
+}
+
+expect report([]) == "Minimum fleet: 0 buses for 0 trips, 0 min empty\n"
+
+test "a name can't break a line or control the terminal" {
+  trip = Activity { kind: :trip("1\n2"), from: "\u{1b}[2J", start: 0, to: "B", end: 60 }
+  text = report([[trip]])
+  expect text.lines().size == 4 and not text.contains("\u{1b}")
+}
