@@ -1,0 +1,3 @@
+from,to,minutes
+College,Harbor,20
+Central,Harbor,15

@@ -1,0 +1,2 @@
+place,minutes
+Airport,10
