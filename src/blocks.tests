@@ -55,3 +55,23 @@ test "a trip after midnight follows the evening, and never leads to the morning"
   expect blocks_of([owl, trip("A", "23:00", "B", "23:50")]) == [[0, 1]]
   expect blocks_of([owl, trip("C", "6:00", "A", "7:00")]) == [[0], [1]]
 }
+
+test "no bus drives empty if the fleet is as small without that" (rules: Day, seed: u64) {
+  day = rules.with_random_trips(seed, 8)
+  var staying = copy day
+  for from in 0..3 {
+    for to in 0..3 { staying.deadheads[from][to] = none }
+  }
+
+  // A turning loop is an empty run that a bus can't avoid, so this day has none.
+  var driving = copy day
+  for place in 0..3 { driving.deadheads[place][place] = none }
+
+  timetable = day.timetable()
+  blocks = build_blocks(timetable, driving.travel())
+  has_empty_run = blocks.any(block => any at in 1..block.size {
+    timetable.trips[block[at - 1]].to != timetable.trips[block[at]].from
+  })
+
+  expect has_empty_run == (blocks.size < staying.fleet_by_trying_all())
+}

@@ -7,7 +7,7 @@ import ./timetable { Timetable, Travel }
 pub data Departure { trip: Size, start: Seconds }
 
 // A way to a place that has departures. `gap` is the layover plus the deadhead.
-pub data Route { place: Size, gap: Size }
+pub data Route { place: Size, gap: Size, is_empty_run: Bool }
 
 // Where and when a trip ends.
 pub data Arrival { place: Size, end: Seconds }
@@ -54,7 +54,11 @@ fn routes_from(from: Str, travel: Travel, origins: Map<Text, Size>) -> List<Rout
 
 fn route_between(from: Str, to: Str, travel: Travel, origins: Map<Text, Size>) -> Route? {
   deadhead = try travel.deadhead(from, to)
-  Route { place: try origins.get(to), gap: travel.layover(from) + deadhead }
+  Route {
+    place: try origins.get(to),
+    gap: travel.layover(from) + deadhead,
+    is_empty_run: from != to or deadhead > 0,
+  }
 }
 
 // The position of the first departure at or after `time`, or the size if there's none.

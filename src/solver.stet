@@ -1,12 +1,12 @@
 // Finds a maximum matching by Hopcroft and Karp's algorithm. Each round runs one search, and then
 // saves as many buses as it can along the search's shortest paths.
 import ./matching { Link, Matching }
-import ./network { Network, first_departure }
+import ./network { Network, Route, first_departure }
 import ./pool { Pool }
 import ./search { search }
 
 pub fn maximum_matching(network: Network) -> Matching {
-  var matching = Matching.new(network.arrivals.size)
+  var matching = without_empty_runs(network)
   loop {
     found = search(network, matching)
     if not found.can_save_bus { return matching }
@@ -17,10 +17,25 @@ pub fn maximum_matching(network: Network) -> Matching {
   }
 }
 
-// Returns how many buses it saved. The buses that come free first get the first choice.
+// The best that can be done if no bus drives empty: each takes the next free departure from where
+// it is. Starting from this keeps out many empty runs that wouldn't save a bus.
+fn without_empty_runs(network: Network) -> Matching {
+  var matching = Matching.new(network.arrivals.size), pools = new_pools(network)
+  for earlier in idle_buses(network, matching) {
+    routes = network.routes[network.arrivals[earlier].place]
+    route = routes.first_where(route => not route.is_empty_run) else continue
+    position = soonest_unused(network, edit pools, earlier, route) else continue
+    pools[route.place].mark_used(position)
+    matching.add(Link { earlier, later: network.departures[route.place][position].trip })
+  }
+
+  matching
+}
+
+// Returns how many buses it saved.
 fn save_buses(network: Network, edit matching: Matching, depths: [Size?]) -> Size {
-  var pools = network.departures.map(departures => Pool.new(departures.size)), saved: Size = 0
-  for trip in matching.last_trips().sorted_by(trip => network.arrivals[trip].end) {
+  var pools = new_pools(network), saved: Size = 0
+  for trip in idle_buses(network, matching) {
     path = find_path(network, matching, depths, edit pools, trip) else continue
     for link in path { matching.add(link) }
     saved += 1
@@ -59,20 +74,33 @@ fn take_successor(
   earlier: Size,
   depth: Size,
 ) -> Size? {
-  arrival = network.arrivals[earlier]
-  for route in network.routes[arrival.place] {
-    departures = network.departures[route.place]
-    edit pool = pools[route.place]
-    position = pool.first_unused(first_departure(departures, arrival.end + route.gap)) else continue
+  for route in network.routes[network.arrivals[earlier].place] {
+    position = soonest_unused(network, edit pools, earlier, route) else continue
 
     // None that's in reach is deeper than `depth`, and later ones are never deeper than earlier
     // ones. So if this one is too shallow, they all are.
-    later = departures[position].trip
+    later = network.departures[route.place][position].trip
     if depths[later] == depth {
-      pool.mark_used(position)
+      pools[route.place].mark_used(position)
       return later
     }
   }
 
   none
+}
+
+// The last trip of each block. The buses that come free first get the first choice.
+fn idle_buses(network: Network, matching: Matching) -> List<Size> {
+  matching.last_trips().sorted_by(trip => network.arrivals[trip].end)
+}
+
+// For each place, the departures that haven't been tried in this round.
+fn new_pools(network: Network) -> List<Pool> {
+  network.departures.map(departures => Pool.new(departures.size))
+}
+
+// The position of the first untried departure that a bus can make by this route after `earlier`.
+fn soonest_unused(network: Network, edit pools: List<Pool>, earlier: Size, route: Route) -> Size? {
+  ready = network.arrivals[earlier].end + route.gap
+  pools[route.place].first_unused(first_departure(network.departures[route.place], ready))
 }
