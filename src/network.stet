@@ -1,8 +1,11 @@
 // Which trips can follow which. A large timetable has billions of such pairs, so they aren't
 // listed. If a bus can make one departure from a place then it can make all the later ones, so it's
 // enough to keep each place's departures in order, and the time that it takes to get there.
+part proofs/network
+
 import ./clock { Seconds }
-import ./timetable { Timetable, Travel }
+import ./rules { can_follow, needed_gap }
+import ./timetable { Timetable, Travel, Trip }
 
 pub data Departure { trip: Size, start: Seconds }
 
@@ -13,22 +16,62 @@ pub data Route { place: Size, gap: Size, is_empty_run: Bool }
 pub data Arrival { place: Size, end: Seconds }
 
 // Places are numbered, separately for departures and for arrivals.
-pub data Network {
-  departures: List<List<Departure>>,  // for each place of departure, earliest first
-  arrivals: List<Arrival>,            // for each trip
-  routes: List<List<Route>>,          // for each place of arrival, shortest first
+pub type Network {
+  pub readonly departures: List<List<Departure>>,  // for each place of departure, earliest first
+  pub readonly arrivals: List<Arrival>,            // for each trip
+  pub readonly routes: List<List<Route>>,          // for each place of arrival, shortest first
+}
+  claim every board in @departures { is_in_order(board) }
+  claim every board in @departures {
+    every departure in board { departure.trip < @arrivals.size }
+  }
+  claim every arrival in @arrivals { arrival.place < @routes.size }
+  claim every routes in @routes {
+    every route in routes { route.place < @departures.size }
+  }
+
+pub spec fn is_in_order(departures: [Departure]) -> Bool {
+  every j in 0..departures.size {
+    every i in 0..j { departures[i].start <= departures[j].start }
+  }
+}
+
+// Whether one of the routes from the end of `earlier` is in time for `later`.
+pub spec fn Network.connects(self, earlier: Int, later: Int) -> Bool {
+  0 <= earlier < @arrivals.size and any route in @routes[@arrivals[earlier].place] {
+    any departure in @departures[route.place] {
+      departure.trip == later and @arrivals[earlier].end + route.gap <= departure.start
+    }
+  }
 }
 
 pub fn Network.of(timetable: Timetable, travel: Travel) -> Network {
-  var origins = Map<Text, Size>(), departures = List<List<Departure>>()
-  for index, trip in timetable.trips {
-    place = origins.get_or_insert(trip.from, departures.size)
-    if place == departures.size { departures.push([]) }
-    departures[place].push(Departure { trip: index, start: trip.start })
+  claim result.arrivals.size == timetable.trips.size
+
+  // It has every connection that the rules allow, and no other.
+  claim every a, earlier in timetable.trips {
+    every b, later in timetable.trips {
+      result.connects(a, b) == can_follow(travel, earlier, later)
+    }
   }
 
+  (origins, departures) = group_departures(timetable)
   var destinations = Map<Text, Size>(), routes = List<List<Route>>(), arrivals = List<Arrival>()
-  for trip in timetable.trips {
+  for index, trip in timetable.trips {
+    invariant arrivals.size == index
+    invariant every list in routes {
+      every route in list { route.place < departures.size }
+    }
+
+    invariant every name, place in destinations {
+      place < routes.size and are_routes(routes[place], name, travel, origins)
+    }
+
+    invariant every i in 0..index {
+      arrivals[i].end == timetable.trips[i].end
+        and destinations.get(timetable.trips[i].to) == arrivals[i].place
+    }
+
     place = destinations.get_or_insert(trip.to, routes.size)
     if place == routes.size { routes.push(routes_from(trip.to, travel, origins)) }
     arrivals.push(Arrival { place, end: trip.end })
@@ -37,11 +80,36 @@ pub fn Network.of(timetable: Timetable, travel: Travel) -> Network {
   Network { departures, arrivals, routes }
 }
 
-fn routes_from(from: Str, travel: Travel, origins: Map<Text, Size>) -> List<Route> {
+// Numbers the places where trips start, and lists each one's departures.
+fn group_departures(timetable: Timetable) -> (Map<Text, Size>, List<List<Departure>>) {
+  claim are_departures(result.1, timetable.trips, timetable.trips.size, result.0)
+  claim every board in result.1 { is_in_order(board) }
+
+  var origins = Map<Text, Size>(), departures = List<List<Departure>>()
+  for index, trip in timetable.trips {
+    invariant are_departures(departures, timetable.trips, index, origins)
+    invariant every board in departures { is_in_order(board) }
+
+    place = origins.get_or_insert(trip.from, departures.size)
+    if place == departures.size { departures.push([]) }
+    departures[place].push(Departure { trip: index, start: trip.start })
+  }
+
+  (origins, departures)
+}
+
+fn routes_from(from: Text, travel: Travel, origins: Map<Text, Size>) -> List<Route> {
+  claim are_routes(result, from, travel, origins)
+
   var routes = List<Route>()
   if route_between(from, from, travel, origins) is some(route) { routes.push(route) }
   if travel.deadheads.get(from) is some(times) {
     for to, _ in times {
+      invariant every route in routes { is_route(route, from, travel, origins) }
+      invariant every place, _ in origins {
+        (place != from and _rest.has(place)) or has_route(routes, from, place, travel, origins)
+      }
+
       if to != from and route_between(from, to, travel, origins) is some(route) {
         routes.push(route)
       }
@@ -52,7 +120,7 @@ fn routes_from(from: Str, travel: Travel, origins: Map<Text, Size>) -> List<Rout
   routes
 }
 
-fn route_between(from: Str, to: Str, travel: Travel, origins: Map<Text, Size>) -> Route? {
+fn route_between(from: Text, to: Text, travel: Travel, origins: Map<Text, Size>) -> Route? {
   deadhead = try travel.deadhead(from, to)
   Route {
     place: try origins.get(to),
@@ -63,5 +131,8 @@ fn route_between(from: Str, to: Str, travel: Travel, origins: Map<Text, Size>) -
 
 // The position of the first departure at or after `time`, or the size if there's none.
 pub fn first_departure(departures: [Departure], time: Int) -> Size {
+  proved require is_in_order(departures)
+  claim every i, departure in departures { (i >= result) == (departure.start >= time) }
+
   departures.partition_point(departure => departure.start < time)
 }
