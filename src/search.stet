@@ -2,15 +2,48 @@
 // reaches each trip that could follow one. Taking that trip would free the bus that runs it now, so
 // the search goes on from that bus's previous trip. Reaching a trip that begins a block saves a
 // bus.
+part proofs/search
+
 import ./matching { Matching }
-import ./network { Network }
+import ./network { Departure, Network }
 
 pub data Search {
   depths: List<Size?>,  // for each trip that was reached, how many other buses had to give way
   can_save_bus: Bool,
 }
 
+pub spec fn is_reached(depths: [Size?], trip: Int) -> Bool {
+  0 <= trip < depths.size and depths[trip] is not none
+}
+
+// The bus is free after this trip, or would be if another bus took its next one.
+pub spec fn is_freed(depths: [Size?], matching: Matching, trip: Int) -> Bool {
+  0 <= trip < matching.next.size
+    and if matching.next[trip] is some(later) { is_reached(depths, later) } else { true }
+}
+
+// Every trip that could follow this one has been reached.
+pub spec fn is_explored(depths: [Size?], network: Network, trip: Int) -> Bool {
+  every later in 0..depths.size {
+    if network.connects(trip, later) { is_reached(depths, later) }
+  }
+}
+
+// The search has nowhere left to go, and hasn't reached a trip that begins a block.
+pub spec fn is_dead_end(depths: [Size?], network: Network, matching: Matching) -> Bool {
+  depths.size == matching.next.size
+    and (every trip in 0..depths.size {
+      if is_freed(depths, matching, trip) { is_explored(depths, network, trip) }
+    })
+    and every trip in 0..depths.size {
+      if is_reached(depths, trip) { matching.previous[trip] is not none }
+    }
+}
+
 pub fn search(network: Network, matching: Matching) -> Search {
+  proved require matching.next.size == network.arrivals.size
+  claim result.can_save_bus or is_dead_end(result.depths, network, matching)
+
   var depths = List<Size?>.filled(network.arrivals.size, none), can_save_bus = false
 
   // The departures that have been reached are always a place's last ones, so a count of the others
@@ -18,28 +51,66 @@ pub fn search(network: Network, matching: Matching) -> Search {
   var unreached = network.departures.map(departures => departures.size)
   var level = matching.last_trips(), depth: Size = 0
   while not level.is_empty() {
-    var next_level = List<Size>()
-    for trip in level {
-      arrival = network.arrivals[trip]
-      for route in network.routes[arrival.place] {
-        departures = network.departures[route.place]
-        edit count = unreached[route.place]
-        while count > 0 and departures[count - 1].start >= arrival.end + route.gap {
-          count -= 1
-          later = departures[count].trip
-          depths[later] = depth
-          if matching.previous[later] is some(earlier) {
-            next_level.push(earlier)
-          } else {
-            can_save_bus = true
-          }
-        }
-      }
+    invariant depths.size == network.arrivals.size and are_counts(unreached, depths, network)
+    invariant every trip in 0..depths.size {
+      if is_freed(depths, matching, trip) { level.has(trip) or is_explored(depths, network, trip) }
     }
 
-    level = next_level
+    invariant can_save_bus or every trip in 0..depths.size {
+      if is_reached(depths, trip) { matching.previous[trip] is not none }
+    }
+
+    reached = reach_from(level, network, edit unreached, edit depths, depth)
+    level = reached.filter_map(trip => matching.previous[trip])
+    if reached.any(trip => matching.previous[trip] is none) { can_save_bus = true }
     depth += 1
   }
 
   Search { depths, can_save_bus }
+}
+
+// Marks the trips that can follow any in `level`, and returns those that are new.
+fn reach_from(
+  level: [Size],
+  network: Network,
+  edit unreached: List<Int>,
+  edit depths: List<Size?>,
+  depth: Size,
+) -> List<Size> {
+  proved require depths.size == network.arrivals.size and are_counts(unreached, depths, network)
+  claim are_counts(unreached, depths, network) and has_added(old depths, depths, result)
+  claim every trip in level { is_explored(depths, network, trip) }
+
+  var reached = List<Size>()
+  for at, trip in level {
+    invariant are_counts(unreached, depths, network) and has_added(old depths, depths, reached)
+    invariant every done in level[..at] { is_explored(depths, network, done) }
+
+    arrival = network.arrivals[trip]
+    routes = network.routes[arrival.place]
+    for index, route in routes {
+      invariant are_counts(unreached, depths, network) and has_added(old depths, depths, reached)
+      invariant every done in level[..at] { is_explored(depths, network, done) }
+      invariant every i in 0..index {
+        is_covered(depths, network.departures[routes[i].place], arrival.end + routes[i].gap)
+      }
+
+      departures = network.departures[route.place]
+      while unreached[route.place] > 0
+          and departures[unreached[route.place] - 1].start >= arrival.end + route.gap {
+        invariant are_counts(unreached, depths, network) and has_added(old depths, depths, reached)
+        invariant every done in level[..at] { is_explored(depths, network, done) }
+        invariant every i in 0..index {
+          is_covered(depths, network.departures[routes[i].place], arrival.end + routes[i].gap)
+        }
+
+        unreached[route.place] -= 1
+        later = departures[unreached[route.place]].trip
+        depths[later] = depth
+        reached.push(later)
+      }
+    }
+  }
+
+  reached
 }

@@ -3,11 +3,16 @@
 import ./matching { Link, Matching }
 import ./network { Network, Route, first_departure }
 import ./pool { Pool }
-import ./search { search }
+import ./search { is_dead_end, search }
 
 pub fn maximum_matching(network: Network) -> Matching {
+  claim result.fits(network)
+  claim any depths: List<Size?> { is_dead_end(depths, network, result) }
+
   var matching = without_empty_runs(network)
   loop {
+    invariant matching.fits(network)
+
     found = search(network, matching)
     if not found.can_save_bus { return matching }
     saved = save_buses(network, edit matching, found.depths)
@@ -20,8 +25,12 @@ pub fn maximum_matching(network: Network) -> Matching {
 // The best that can be done if no bus drives empty: each takes the next free departure from where
 // it is. Starting from this keeps out many empty runs that wouldn't save a bus.
 fn without_empty_runs(network: Network) -> Matching {
+  claim result.fits(network)
+
   var matching = Matching.new(network.arrivals.size), pools = new_pools(network)
   for earlier in idle_buses(network, matching) {
+    invariant matching.fits(network)
+
     routes = network.routes[network.arrivals[earlier].place]
     route = routes.first_where(route => not route.is_empty_run) else continue
     position = soonest_unused(network, edit pools, earlier, route) else continue
@@ -34,10 +43,20 @@ fn without_empty_runs(network: Network) -> Matching {
 
 // Returns how many buses it saved.
 fn save_buses(network: Network, edit matching: Matching, depths: [Size?]) -> Size {
+  proved require matching.fits(network)
+  claim matching.fits(network)
+
   var pools = new_pools(network), saved: Size = 0
   for trip in idle_buses(network, matching) {
+    invariant matching.fits(network)
+
     path = find_path(network, matching, depths, edit pools, trip) else continue
-    for link in path { matching.add(link) }
+    for link in path {
+      invariant matching.fits(network)
+
+      matching.add(link)
+    }
+
     saved += 1
   }
 
@@ -54,8 +73,14 @@ fn find_path(
   edit pools: List<Pool>,
   root: Size,
 ) -> List<Link>? {
+  claim if result is some(links) {
+    every link in links { network.connects(link.earlier, link.later) }
+  }
+
   var path = List<Link>(), earlier = root
   loop {
+    invariant every link in path { network.connects(link.earlier, link.later) }
+
     if take_successor(network, depths, edit pools, earlier, path.size) is some(later) {
       path.push(Link { earlier, later })
       earlier = matching.previous[later] else return path
@@ -74,6 +99,8 @@ fn take_successor(
   earlier: Size,
   depth: Size,
 ) -> Size? {
+  claim if result is some(later) { network.connects(earlier, later) }
+
   for route in network.routes[network.arrivals[earlier].place] {
     position = soonest_unused(network, edit pools, earlier, route) else continue
 
