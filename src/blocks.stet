@@ -1,19 +1,46 @@
 // Chains a timetable's trips into the fewest blocks.
 import ./matching { Matching }
 import ./network { Network }
+import ./rules { has_each_trip_once, is_schedule }
 import ./solver
 import ./timetable { Timetable, Travel }
 
 // Each block is one bus's trips in order, as indexes in the timetable. Blocks are in the order that
 // they start.
 pub fn build_blocks(timetable: Timetable, travel: Travel) -> List<List<Size>> {
-  chain(solver.maximum_matching(Network.of(timetable, travel)))
+  claim is_schedule(result, timetable.trips, travel)
+
+  network = Network.of(timetable, travel)
+  matching = solver.maximum_matching(network)
+  chain(matching)
 }
 
 // Trips are in order of time, so each one's predecessor already has a block.
 fn chain(matching: Matching) -> List<List<Size>> {
+  proved require every trip, previous in matching.previous {
+    if previous is some(earlier) { earlier < trip }
+  }
+
+  claim has_each_trip_once(result, matching.next.size)
+  claim every block in result { is_chain(block, matching, matching.next.size) }
+
   var blocks = List<List<Size>>(), block_of = List<Size>()
   for trip, previous in matching.previous {
+    invariant block_of.size == trip and has_each_trip_once(blocks, trip)
+    invariant every block in blocks { is_chain(block, matching, trip) }
+    invariant every number, block in blocks {
+      every member in block { block_of[member] == number }
+    }
+
+    invariant every done, number in block_of {
+      number < blocks.size
+        and if matching.next[done] is some(later) and later >= trip {
+          blocks[number].last() is some(last) and last == done
+        } else {
+          true
+        }
+    }
+
     if previous is some(earlier) {
       block = block_of[earlier]
       blocks[block].push(trip)
@@ -25,4 +52,14 @@ fn chain(matching: Matching) -> List<List<Size>> {
   }
 
   blocks
+}
+
+// The block follows the matching from a trip with no predecessor, for as long as that stays among
+// the first `count` trips.
+spec fn is_chain(block: [Size], matching: Matching, count: Int) -> Bool {
+  block.size > 0
+    and (every trip in block { trip < matching.next.size })
+    and matching.previous[block[0]] is none
+    and (every at in 1..block.size { matching.next[block[at - 1]] == block[at] })
+    and if matching.next[block[block.size - 1]] is some(later) { later >= count } else { true }
 }

@@ -14,3 +14,19 @@ pub spec fn needed_gap(travel: Travel, from: Text, to: Text) -> Int? {
 pub spec fn can_follow(travel: Travel, earlier: Trip, later: Trip) -> Bool {
   needed_gap(travel, earlier.to, later.from) is some(gap) and earlier.end + gap <= later.start
 }
+
+// Every trip is in exactly one block, and a bus can make each connection in its block.
+pub spec fn is_schedule(blocks: [List<Size>], trips: [Trip], travel: Travel) -> Bool {
+  has_each_trip_once(blocks, trips.size) and every block in blocks { can_run(block, trips, travel) }
+}
+
+pub spec fn has_each_trip_once(blocks: [List<Size>], trip_count: Int) -> Bool {
+  (every block in blocks {
+    every trip in block { trip < trip_count }
+  }) and every trip in 0..trip_count { blocks.sum(block => block.count(each => each == trip)) == 1 }
+}
+
+pub spec fn can_run(block: [Size], trips: [Trip], travel: Travel) -> Bool {
+  (every trip in block { trip < trips.size })
+    and every at in 1..block.size { can_follow(travel, trips[block[at - 1]], trips[block[at]]) }
+}
