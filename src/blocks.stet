@@ -1,18 +1,28 @@
 // Chains a timetable's trips into the fewest blocks.
+part proofs/blocks
+
 import ./matching { Matching }
 import ./network { Network }
-import ./rules { has_each_trip_once, is_schedule }
+import ./rules { can_follow, has_each_trip_once, is_schedule, times_run }
+import ./search { is_dead_end, is_freed, is_reached }
 import ./solver
-import ./timetable { Timetable, Travel }
+import ./timetable { Timetable, Travel, Trip }
 
 // Each block is one bus's trips in order, as indexes in the timetable. Blocks are in the order that
 // they start.
 pub fn build_blocks(timetable: Timetable, travel: Travel) -> List<List<Size>> {
   claim is_schedule(result, timetable.trips, travel)
 
+  // No schedule has fewer blocks.
+  claim every other: List<List<Size>> {
+    if is_schedule(other, timetable.trips, travel) { result.size <= other.size }
+  }
+
   network = Network.of(timetable, travel)
   matching = solver.maximum_matching(network)
-  chain(matching)
+  blocks = chain(matching)
+  proof is_smallest(blocks, timetable.trips, travel, network, matching)
+  blocks
 }
 
 // Trips are in order of time, so each one's predecessor already has a block.

@@ -23,7 +23,11 @@ pub spec fn is_schedule(blocks: [List<Size>], trips: [Trip], travel: Travel) -> 
 pub spec fn has_each_trip_once(blocks: [List<Size>], trip_count: Int) -> Bool {
   (every block in blocks {
     every trip in block { trip < trip_count }
-  }) and every trip in 0..trip_count { blocks.sum(block => block.count(each => each == trip)) == 1 }
+  }) and every trip in 0..trip_count { times_run(blocks, trip) == 1 }
+}
+
+pub spec fn times_run(blocks: [List<Size>], trip: Int) -> Int {
+  blocks.sum(block => block.count(each => each == trip))
 }
 
 pub spec fn can_run(block: [Size], trips: [Trip], travel: Travel) -> Bool {

@@ -1,0 +1,124 @@
+// Why no schedule has fewer blocks than one whose search came to a dead end (König's theorem).
+//
+// Score each trip 1 if the search freed its bus, less 1 if the search reached it. Whatever follows
+// a freed trip was reached, so no block that a bus can run scores more than 1. Each of our blocks
+// scores at least 1. Every schedule has the same trips and so the same total, which is therefore at
+// least our number of blocks, and at most anyone else's.
+part of blocks
+
+proof fn is_smallest(
+  ours: [List<Size>],
+  trips: [Trip],
+  travel: Travel,
+  network: Network,
+  matching: Matching,
+) {
+  require any depths: List<Size?> { is_dead_end(depths, network, matching) }
+  require matching.next.size == trips.size, has_each_trip_once(ours, trips.size)
+  require every block in ours { is_chain(block, matching, trips.size) }
+  require every a, earlier in trips {
+    every b, later in trips { network.connects(a, b) == can_follow(travel, earlier, later) }
+  }
+
+  claim every other: List<List<Size>> {
+    if is_schedule(other, trips, travel) { ours.size <= other.size }
+  }
+
+  prove every depths: List<Size?> {
+    every other: List<List<Size>> {
+      if is_dead_end(depths, network, matching) and is_schedule(other, trips, travel) {
+        ours.size <= other.size
+      }
+    }
+  } by {
+    none_is_smaller(ours, other, depths, network, matching)
+  }
+}
+
+proof fn none_is_smaller(
+  ours: [List<Size>],
+  other: [List<Size>],
+  depths: [Size?],
+  network: Network,
+  matching: Matching,
+) {
+  require is_dead_end(depths, network, matching)
+  require has_each_trip_once(ours, depths.size), has_each_trip_once(other, depths.size)
+  require every block in ours { is_chain(block, matching, depths.size) }
+  require every block in other {
+    every at in 1..block.size { network.connects(block[at - 1], block[at]) }
+  }
+
+  claim ours.size <= other.size
+
+  prove every block in ours { total(block, depths, matching) >= 1 } by {
+    chain_score(block, depths, matching)
+  }
+
+  prove every block in other { total(block, depths, matching) <= 1 } by {
+    block_scores_at_most(block, depths, network, matching)
+  }
+
+  prove ours.sum(block => total(block, depths, matching)) >= ours.size
+  prove other.sum(block => total(block, depths, matching)) <= other.size
+
+  same_total(ours, other, depths, matching)
+}
+
+spec fn score(trip: Size, depths: [Size?], matching: Matching) -> Int {
+  Int(is_freed(depths, matching, trip)) - Int(is_reached(depths, trip))
+}
+
+spec fn total(block: [Size], depths: [Size?], matching: Matching) -> Int {
+  block.sum(trip => score(trip, depths, matching))
+}
+
+proof fn block_scores_at_most(
+  block: [Size],
+  depths: [Size?],
+  network: Network,
+  matching: Matching,
+) {
+  require is_dead_end(depths, network, matching)
+  require every trip in block { trip < depths.size }
+  require every at in 1..block.size { network.connects(block[at - 1], block[at]) }
+  claim total(block, depths, matching)
+    <= if block.last() is some(last) { Int(is_freed(depths, matching, last)) } else { 0 }
+
+  if block.size > 0 {
+    block_scores_at_most(block[..block.size - 1], depths, network, matching)
+  }
+}
+
+proof fn chain_score(block: [Size], depths: [Size?], matching: Matching) {
+  require block.size > 0, every trip in block { trip < matching.next.size }
+  require every at in 1..block.size { matching.next[block[at - 1]] == block[at] }
+  claim total(block, depths, matching)
+    == Int(is_freed(depths, matching, block[block.size - 1])) - Int(is_reached(depths, block[0]))
+
+  if block.size > 1 { chain_score(block[..block.size - 1], depths, matching) }
+}
+
+proof fn same_total(ours: [List<Size>], other: [List<Size>], depths: [Size?], matching: Matching) {
+  require has_each_trip_once(ours, depths.size), has_each_trip_once(other, depths.size)
+  claim ours.sum(block => total(block, depths, matching))
+    == other.sum(block => total(block, depths, matching))
+
+  spec our_trips = ours.flat_map(block => block)
+  spec other_trips = other.flat_map(block => block)
+  prove every trip in our_trips + other_trips {
+    our_trips.count_of(trip) == other_trips.count_of(trip)
+  } by {
+    prove trip < depths.size
+    count_by_blocks(ours, trip)
+    count_by_blocks(other, trip)
+  }
+
+  permutation_sum(our_trips, other_trips, trip => score(trip, depths, matching))
+  sum_by_pieces(our_trips, ours, trip => score(trip, depths, matching))
+  sum_by_pieces(other_trips, other, trip => score(trip, depths, matching))
+}
+
+proof fn count_by_blocks(blocks: [List<Size>], trip: Size) {
+  claim blocks.flat_map(block => block).count_of(trip) == times_run(blocks, trip)
+}
