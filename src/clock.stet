@@ -10,6 +10,9 @@ pub const max_minutes = max_seconds / 60
 
 // Reads H:MM or H:MM:SS, where the hours may be 24 or more.
 pub fn parse_time(text: Str) -> Seconds? {
+  // The hours are kept as they were written, so 25:10 can't become 01:10.
+  claim if result is some(time) { time / 3600 == value_of_digits(text.cut(':').0, 10) }
+
   (hours, some(rest)) = text.cut(':') else return none
   (minutes, seconds) = rest.cut(':')
   time_of(
