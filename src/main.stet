@@ -48,9 +48,17 @@ fn read_travel(options: Options) -> Travel {
   travel
 }
 
+// This is only a warning, since one file of deadheads may serve several timetables.
+fn warn_of_unknown(places: [Text]) {
+  if places.is_empty() { return }
+  names = places.map(place => "\"{place}\"").join(", ")
+  Log.line("blocks: warning: no trip starts or ends at {system.unquoted_line(names)}")
+}
+
 fn run(options: Options) {
   timetable = read_timetable(options.trips)
   travel = read_travel(options)
+  warn_of_unknown(travel.unknown_places(timetable))
   workdays = build_blocks(timetable, travel).map(block => workday(timetable, travel, block))
   io.with_stdout(add => add(report(workdays))) catch e {
     fail Failure { exit_code: 3, message: "the output is incomplete: {e.unquoted()}" }

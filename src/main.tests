@@ -57,6 +57,15 @@ test "each option counts" with scenarios {
   })
 }
 
+test "a misspelled place gets a warning, and the blocks are still printed" with scenarios {
+  with_example(() => {
+    write_file("layovers", "place,minutes\nairport,10\n")
+    outcome = run_command(everything)
+    expect outcome.stderr == "blocks: warning: no trip starts or ends at \"airport\"\n"
+    expect outcome.exit_code == 0 and outcome.stdout.contains("Minimum fleet: 2 buses")
+  })
+}
+
 test "a mistake in a file names the file and the line, and prints no blocks" with scenarios {
   with_example(() => {
     expect run_command("trips trips")

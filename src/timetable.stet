@@ -33,3 +33,20 @@ pub fn Travel.deadhead(self, from: Str, to: Str) -> Seconds? {
   if @deadheads.get(from) is some(times) and times.get(to) is some(time) { return time }
   if from == to { 0 } else { none }
 }
+
+// The places that have a layover or a deadhead, but where no trip starts or ends. One may be
+// misspelled, which would cost a bus or cut a layover short.
+pub fn Travel.unknown_places(self, timetable: Timetable) -> List<Text> {
+  var named = Set.of(@layovers.keys())
+  for from, times in @deadheads {
+    named.add(from)
+    named.extend(times.keys())
+  }
+
+  for trip in timetable.trips {
+    _ = named.swap_remove(trip.from)
+    _ = named.swap_remove(trip.to)
+  }
+
+  named.keys().sorted()
+}

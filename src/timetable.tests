@@ -22,3 +22,10 @@ test "only listed deadheads can be driven, and only in the direction listed" {
   expect travel.deadhead("Z", "Z") == 0
   expect travel.deadhead("B", "B") == 120
 }
+
+test "a place that no trip uses is unknown, wherever it's named" {
+  var travel = Travel { layovers: Map.of_pairs([("b", 60), ("A", 60)]) }
+  travel.deadheads["B"] = Map.of_pairs([("A", 60), ("D", 60), ("b", 60)])
+  travel.deadheads["C"] = Map.of_pairs([("A", 60)])
+  expect travel.unknown_places(Timetable.of([trip_at("1", 0)])) == ["C", "D", "b"]
+}
