@@ -37,6 +37,8 @@ fn chain(matching: Matching) -> List<List<Size>> {
   var blocks = List<List<Size>>(), block_of = List<Size>()
   for trip, previous in matching.previous {
     invariant block_of.size == trip and has_each_trip_once(blocks, trip)
+
+    // Each block has followed the matching as far as this trip.
     invariant every block in blocks { is_chain(block, matching, trip) }
     invariant every number, block in blocks {
       every member in block { block_of[member] == number }

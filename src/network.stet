@@ -88,7 +88,6 @@ fn group_departures(timetable: Timetable) -> (Map<Text, Size>, List<List<Departu
   var origins = Map<Text, Size>(), departures = List<List<Departure>>()
   for index, trip in timetable.trips {
     invariant are_departures(departures, timetable.trips, index, origins)
-    invariant every board in departures { is_in_order(board) }
 
     place = origins.get_or_insert(trip.from, departures.size)
     if place == departures.size { departures.push([]) }

@@ -51,7 +51,6 @@ pub fn search(network: Network, matching: Matching) -> Search {
   var unreached = network.departures.map(departures => departures.size)
   var level = matching.last_trips(), depth: Size = 0
   while not level.is_empty() {
-    invariant depths.size == network.arrivals.size and are_counts(unreached, depths, network)
     invariant every trip in 0..depths.size {
       if is_freed(depths, matching, trip) { level.has(trip) or is_explored(depths, network, trip) }
     }
@@ -83,18 +82,9 @@ fn reach_from(
 
   var reached = List<Size>()
   for at, trip in level {
-    invariant are_counts(unreached, depths, network) and has_added(old depths, depths, reached)
-    invariant every done in level[..at] { is_explored(depths, network, done) }
-
     arrival = network.arrivals[trip]
     routes = network.routes[arrival.place]
     for index, route in routes {
-      invariant are_counts(unreached, depths, network) and has_added(old depths, depths, reached)
-      invariant every done in level[..at] { is_explored(depths, network, done) }
-      invariant every i in 0..index {
-        is_covered(depths, network.departures[routes[i].place], arrival.end + routes[i].gap)
-      }
-
       departures = network.departures[route.place]
       while unreached[route.place] > 0
           and departures[unreached[route.place] - 1].start >= arrival.end + route.gap {

@@ -11,8 +11,6 @@ pub fn maximum_matching(network: Network) -> Matching {
 
   var matching = without_empty_runs(network)
   loop {
-    invariant matching.fits(network)
-
     found = search(network, matching)
     if not found.can_save_bus { return matching }
     saved = save_buses(network, edit matching, found.depths)
@@ -29,8 +27,6 @@ fn without_empty_runs(network: Network) -> Matching {
 
   var matching = Matching.new(network.arrivals.size), pools = new_pools(network)
   for earlier in idle_buses(network, matching) {
-    invariant matching.fits(network)
-
     routes = network.routes[network.arrivals[earlier].place]
     route = routes.first_where(route => not route.is_empty_run) else continue
     position = soonest_unused(network, edit pools, earlier, route) else continue
@@ -51,11 +47,7 @@ fn save_buses(network: Network, edit matching: Matching, depths: [Size?]) -> Siz
     invariant matching.fits(network)
 
     path = find_path(network, matching, depths, edit pools, trip) else continue
-    for link in path {
-      invariant matching.fits(network)
-
-      matching.add(link)
-    }
+    for link in path { matching.add(link) }
 
     saved += 1
   }
@@ -79,8 +71,6 @@ fn find_path(
 
   var path = List<Link>(), earlier = root
   loop {
-    invariant every link in path { network.connects(link.earlier, link.later) }
-
     if take_successor(network, depths, edit pools, earlier, path.size) is some(later) {
       path.push(Link { earlier, later })
       earlier = matching.previous[later] else return path

@@ -22,7 +22,6 @@ pub fn workday(timetable: Timetable, travel: Travel, block: [Size]) -> List<Acti
 
   var activities = List<Activity>()
   for at, index in block {
-    invariant is_unbroken(activities) and activities.size >= at
     invariant if activities.last() is some(last) {
       at > 0
         and last.end == timetable.trips[block[at - 1]].end

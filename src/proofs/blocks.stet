@@ -59,7 +59,10 @@ proof fn none_is_smaller(
     block_scores_at_most(block, depths, network, matching)
   }
 
+  // The total is at least our number of blocks.
   prove ours.sum(block => total(block, depths, matching)) >= ours.size
+
+  // The same total is at most the other schedule's number of blocks.
   prove other.sum(block => total(block, depths, matching)) <= other.size
 
   same_total(ours, other, depths, matching)
@@ -106,10 +109,11 @@ proof fn same_total(ours: [List<Size>], other: [List<Size>], depths: [Size?], ma
 
   spec our_trips = ours.flat_map(block => block)
   spec other_trips = other.flat_map(block => block)
+
+  // Both schedules have each trip once, so one is a reordering of the other.
   prove every trip in our_trips + other_trips {
     our_trips.count_of(trip) == other_trips.count_of(trip)
   } by {
-    prove trip < depths.size
     count_by_blocks(ours, trip)
     count_by_blocks(other, trip)
   }
