@@ -18,6 +18,24 @@ pub fn build_blocks(timetable: Timetable, travel: Travel) -> List<List<Size>> {
     if is_schedule(other, timetable.trips, travel) { result.size <= other.size }
   }
 
+  // Whatever the rules say, no bus is on two trips at once.
+  claim every block in result {
+    every j in 0..block.size {
+      every i in 0..j {
+        timetable.trips[block[i]].end <= timetable.trips[block[j]].start
+      }
+    }
+  }
+
+  // Nor does a bus get to another place without a time for that drive.
+  claim every block in result {
+    every at in 1..block.size {
+      from = timetable.trips[block[at - 1]].to
+      to = timetable.trips[block[at]].from
+      from == to or (travel.deadheads.get(from) is some(times) and times.has(to))
+    }
+  }
+
   network = Network.of(timetable, travel)
   matching = solver.maximum_matching(network)
   blocks = chain(matching)

@@ -48,7 +48,6 @@ fn save_buses(network: Network, edit matching: Matching, depths: [Size?]) -> Siz
 
     path = find_path(network, matching, depths, edit pools, trip) else continue
     for link in path { matching.add(link) }
-
     saved += 1
   }
 
