@@ -16,4 +16,16 @@
 3. No bus is sent between two different places that I gave no travel time for.
 4. There's no way to run my timetable with fewer buses.
 5. 25:10 is late in the day. It's never read, compared or printed as 01:10.
-6. A mistake in my files stops the run and says where it is. No row is skipped or guessed at.
+6. A mistake in my files stops the run and says where it is. No trip is skipped or guessed at.
+
+## Other rules
+
+- A connection that fits to the second is allowed.
+- A trip's id, a deadhead's pair of places and a layover's place may each be listed only once, even
+  with the same values. Trip ids are shared by all the trip files. An option may be given only once.
+- Deadheads and layovers are whole minutes. They and the times can't exceed 2^32 - 1 seconds.
+- Spaces around a cell, the case of a heading, and rows with nothing in them are ignored.
+- Only the first mistake is reported, and then no blocks are printed.
+- A file with a header and no trips is a day that needs 0 buses.
+- Blocks are numbered in the order that they start, and the same files always give the same blocks.
+- A block runs from its first trip to its last. There are no depots, and no limit on a wait.
