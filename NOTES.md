@@ -8,6 +8,8 @@
   matching only finds the minimum when no trips can form a loop.
 - **May a bus chain two deadheads, from A to B to C, if A to C has no time?** We say no, since the
   spec says that a missing time means no connection. Nor does A to B give a time for B to A.
+- **May a quoted cell have a line break, as CSV allows?** We refuse one, even in a column that we
+  ignore. A note of two lines looks just like two stray quotes that have swallowed a trip (rule 6).
 
 ## Rules that must always hold
 

@@ -30,7 +30,8 @@ Minimum fleet: 2 buses for 6 trips, 20 min empty
 
 ## The files
 
-Each is UTF-8 CSV with a header. The columns may be in any order, and others are ignored.
+Each is UTF-8 CSV with a header, and a row on each line, so a cell can't have a line break. The
+columns may be in any order, and others are ignored.
 
 | File | Columns | A row |
 |-|-|-|

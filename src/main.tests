@@ -75,6 +75,15 @@ test "a mistake in a file names the file and the line, and prints no blocks" wit
   })
 }
 
+test "two stray quotes stop the run, and don't make two trips into one" with scenarios {
+  with_example(() => {
+    write_file("trips", "trip,from,start,to,end\n1,\"A,6:00,B,7:00\n2,A\",7:00,B,8:00\n")
+    message = "the line has a stray quote or carriage return (a cell can't have a line break)"
+    expect run_command("trips")
+      == CommandResult { exit_code: 1, stderr: "blocks: trips:2: {message}\n" }
+  })
+}
+
 test "a wrong command line or a file that can't be read exits with 2" with scenarios {
   with_example(() => {
     expect run_command("x")

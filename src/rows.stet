@@ -10,30 +10,60 @@ pub type Row { line: Size, cells: Map<Text, Text> }
 
 // Columns are found by their headings, in any order or case, and other columns are ignored.
 pub fn read_rows(text: Str, columns: [Str]) -> List<Row> {
-  {
-    var reader = csv.named_reader(text, ','), rows = List<Row>()
-    reader.rename_columns(name => unicode.trim(name).lower_ascii())
-    if columns.first_where(column => not reader.names.has(column)) is some(missing) {
-      fail Mistake {
-        line: reader.line,
-        message: "the header has no column \"{missing}\" (it needs {columns.join(",")})",
-      }
-    }
-
-    while reader.next() {
-      if reader.row.all(cell => unicode.trim(cell).is_empty()) { continue }
-      var cells = Map<Text, Text>()
-      for column in columns {
-        cells[column] = unicode.trim(reader.get(column) else panic("the header has every column"))
-      }
-
-      rows.push(Row { line: reader.line, cells })
-    }
-
-    rows
-  } catch csv.ParseError(e) {
-    fail Mistake { line: e.line, message: "{e.kind.message()}" }
+  lines = filled_lines(text)
+  header = lines.first() else Line { number: 1, cells: [] }
+  headings = header.cells.map(cell => cell.lower_ascii())
+  if headings.any(heading => heading != "" and headings.count(each => each == heading) > 1) {
+    fail Mistake { line: header.number, message: "the header repeats a column" }
   }
+
+  if columns.first_where(column => not headings.has(column)) is some(missing) {
+    fail Mistake {
+      line: header.number,
+      message: "the header has no column \"{missing}\" (it needs {columns.join(",")})",
+    }
+  }
+
+  var rows = List<Row>()
+  for line in lines[1..] {
+    if line.cells.size != headings.size {
+      message = "a row has a different number of cells than the header"
+      fail Mistake { line: line.number, message }
+    }
+
+    var cells = Map<Text, Text>()
+    for column in columns {
+      cells[column] = line.cells[headings.find(column) else panic("the header has every column")]
+    }
+
+    rows.push(Row { line: line.number, cells })
+  }
+
+  rows
+}
+
+type Line { number: Size, cells: List<Text> }
+
+// Each line is split by itself. CSV lets a quoted cell run over several lines, but then two stray
+// quotes would swallow the rows between them, and nothing could tell that from a long note.
+fn filled_lines(text: Str) -> List<Line> {
+  var lines = List<Line>()
+  for index, line in text.lines() {
+    cells = split_cells(line) else fail Mistake { line: index + 1, message: not_csv }
+    if not cells.all(cell => cell.is_empty()) { lines.push(Line { number: index + 1, cells }) }
+  }
+
+  lines
+}
+
+const not_csv = "the line has a stray quote or carriage return (a cell can't have a line break)"
+
+// A line's cells without the spaces around them, or none if it isn't CSV.
+fn split_cells(line: Str) -> List<Text>? {
+  if line.has('\r') { return none }  // Some programs end a line with this alone.
+  rows = csv.rows(line, ',') catch _ { return none }
+  cells = rows.first() else return []
+  cells.map(cell => copy unicode.trim(cell))
 }
 
 pub fn Row.mistake(self, message: Str) -> Mistake { Mistake { line: @line, message } }

@@ -7,6 +7,20 @@ test "a spreadsheet's export is read" {
   expect names_in(text) == ["Hub", "Mill, North"]
 }
 
+test "a row with nothing in it is ignored, however wide it is and wherever it stands" {
+  blank = each("", "   ", "\t", "\u{a0}", ",", ",,", " , ,,,,", `""," "`)
+  text = "{blank}\nplace,a,b,c,d\n{blank}\nHub,,,,\n{blank}"
+  expect names_in(text) == ["Hub"]
+  expect names_in("{text}\n,,,,x") fails Mistake { line: 6, .. }
+}
+
+test "two stray quotes can't join rows, in any column or in the header" {
+  line_break = each("\n", "\r\n", "\r")
+  expect names_in("place\n\"Hub{line_break}Mill\"") fails Mistake { line: 2, .. }
+  expect names_in("place,note\nHub,\"x{line_break}Mill,y\"") fails Mistake { line: 2, .. }
+  expect names_in("place,\"note{line_break}Mill,y\"") fails Mistake { line: 1, .. }
+}
+
 test "a mistake comes with its line" {
   missing = "the header has no column \"place\" (it needs place)"
   expect names_in(each("", "stop\nHub")) fails Mistake { line: 1, message: missing }
