@@ -27,6 +27,7 @@
   with the same values. Trip ids are shared by all the trip files. An option may be given only once.
 - Deadheads and layovers are whole minutes. They and the times can't exceed 2^32 - 1 seconds.
 - Spaces around a cell, the case of a heading, and rows with nothing in them are ignored.
+- A column that's needed may be in the header only once. Every row has as many cells as the header.
 - Only the first mistake is reported, and then no blocks are printed.
 - A file with a header and no trips is a day that needs 0 buses.
 - Blocks are numbered in the order that they start, and the same files always give the same blocks.

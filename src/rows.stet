@@ -13,14 +13,14 @@ pub fn read_rows(text: Str, columns: [Str]) -> List<Row> {
   lines = filled_lines(text)
   header = lines.first() else Line { number: 1, cells: [] }
   headings = header.cells.map(cell => cell.lower_ascii())
-  if headings.any(heading => heading != "" and headings.count(each => each == heading) > 1) {
-    fail Mistake { line: header.number, message: "the header repeats a column" }
-  }
-
-  if columns.first_where(column => not headings.has(column)) is some(missing) {
-    fail Mistake {
-      line: header.number,
-      message: "the header has no column \"{missing}\" (it needs {columns.join(",")})",
+  for column in columns {
+    count = headings.count(heading => heading == column)
+    if count != 1 {
+      problem = if count == 0 { "no" } else { "more than one" }
+      fail Mistake {
+        line: header.number,
+        message: "the header has {problem} column \"{column}\" (it needs {columns.join(",")})",
+      }
     }
   }
 

@@ -31,7 +31,14 @@ test "a mistake comes with its line" {
 
   expect names_in("place,note\nHub") fails Mistake { line: 2, .. }
   expect names_in("place\nHub\n\"Mill") fails Mistake { line: 3, .. }
-  expect names_in("place,Place\nHub,Mill") fails Mistake { line: 1, .. }
+}
+
+test "a heading may be repeated, unless its column is needed" {
+  expect names_in("note,place,note,Note,,\na,Hub,b,c,d,e") == ["Hub"]
+  expect names_in("place,Place\nHub,Mill") fails Mistake {
+    line: 1,
+    message: "the header has more than one column \"place\" (it needs place)",
+  }
 }
 
 test "cells are read as times and as minutes" {
