@@ -61,7 +61,12 @@ const not_csv = "the line has a stray quote or carriage return (a cell can't hav
 // A line's cells without the spaces around them, or none if it isn't CSV.
 fn split_cells(line: Str) -> List<Text>? {
   if line.has('\r') { return none }  // Some programs end a line with this alone.
-  rows = csv.rows(line, ',') catch _ { return none }
+  rows = csv.rows(line, ',') catch _ {
+    // Strict CSV has no spaces around a quoted cell.
+    mended = csv.repair(line, ',', csv.Leniency { trim_around_quotes: true })
+    csv.rows(mended, ',') catch _ { return none }
+  }
+
   cells = rows.first() else return []
   cells.map(cell => copy unicode.trim(cell))
 }

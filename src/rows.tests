@@ -7,6 +7,12 @@ test "a spreadsheet's export is read" {
   expect names_in(text) == ["Hub", "Mill, North"]
 }
 
+test "spaces around a quoted cell are ignored, but other stray text isn't" {
+  expect names_in("a, \"Place\" ,b\nx, \t\"Mill, \"\"N\"\"\" , y") == [`Mill, "N"`]
+  cell = each(`Mi"ll`, `"Mill" N`, `N "Mill"`, `"Mi" "ll"`, ` "Mill`, `Mill" `)
+  expect names_in("place\n{cell}") fails Mistake { line: 2, .. }
+}
+
 test "a row with nothing in it is ignored, however wide it is and wherever it stands" {
   blank = each("", "   ", "\t", "\u{a0}", ",", ",,", " , ,,,,", `""," "`)
   text = "{blank}\nplace,a,b,c,d\n{blank}\nHub,,,,\n{blank}"
