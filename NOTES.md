@@ -28,7 +28,8 @@
 - Deadheads and layovers are whole minutes. They and the times can't exceed 2^32 - 1 seconds.
 - Spaces around a cell, the case of a heading, and rows with nothing in them are ignored.
 - A column that's needed may be in the header only once. Every row has as many cells as the header.
-- Only the first mistake is reported, and then no blocks are printed.
+- Only the first mistake is reported, and then no blocks are printed. The trip files are read in the
+  order given, then the deadheads and then the layovers, each from the top.
 - A file with a header and no trips is a day that needs 0 buses.
 - Blocks are numbered in the order that they start, and the same files always give the same blocks.
 - A block runs from its first trip to its last. There are no depots, and no limit on a wait.

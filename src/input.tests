@@ -2,9 +2,15 @@ import ./rows { Mistake }
 
 fn trips_in(files: [Str]) -> List<Trip> {
   var list = TripList.new()
-  for rows in files { list.read("trip,from,start,to,end\n{rows}") }
+  for rows in files { list.read(Sheet.of("trip,from,start,to,end\n{rows}")) }
   list.trips
 }
+
+fn deadheads_in(rows: Str) -> Map<Text, Map<Text, Seconds>> {
+  read_deadheads(Sheet.of("from,to,minutes\n{rows}"))
+}
+
+fn layovers_in(rows: Str) -> Map<Text, Seconds> { read_layovers(Sheet.of("place,minutes\n{rows}")) }
 
 test "the trips of several files are put together" {
   expect trips_in(["1,Hub,6:00,Mill,6:30", "", "2,Mill,24:50,Hub,25:10"]) == [
@@ -25,31 +31,33 @@ test "every cell of a trip is needed" {
   expect trips_in([row]) fails Mistake { line: 2, .. }
 }
 
+test "the mistake that's reported is the first in the file" {
+  mistakes = ["1,A,6:0,B,7:00", "2,A", "3,\"A,6:00,B,7:00", "4,A,7:00,B,6:00"]
+  expect trips_in(["{each(mistakes)}\n{each(mistakes)}"]) fails Mistake { line: 2, .. }
+}
+
 test "nothing may be listed twice" {
   expect trips_in(["1,A,6:00,B,7:00", "1,B,8:00,A,9:00"]) fails Mistake {
     line: 2,
     message: "trip \"1\" is listed twice",
   }
 
-  expect read_deadheads("from,to,minutes\nA,B,{each("", "5")}\nA,B,6") fails Mistake {
+  expect deadheads_in("A,B,{each("", "5")}\nA,B,6") fails Mistake {
     line: 3,
     message: "\"A\" to \"B\" is listed twice",
   }
 
-  expect read_layovers("place,minutes\nA,5\nA,6") fails Mistake {
-    line: 3,
-    message: "\"A\" is listed twice",
-  }
+  expect layovers_in("A,5\nA,6") fails Mistake { line: 3, message: "\"A\" is listed twice" }
 }
 
 test "a blank deadhead is missing, and isn't 0" {
-  deadheads = read_deadheads("from,to,minutes\nA,B,5\nB,A,\nA,C,0")
+  deadheads = deadheads_in("A,B,5\nB,A,\nA,C,0")
   expect deadheads.keys() == ["A"]
   expect deadheads["A"] == Map.of_pairs([("B", 300), ("C", 0)])
-  expect read_deadheads("from,to,minutes\nA,B,-5") fails Mistake { line: 2, .. }
+  expect deadheads_in("A,B,-5") fails Mistake { line: 2, .. }
 }
 
 test "a layover needs its minutes" {
-  expect read_layovers("place,minutes\nA,5") == Map.of_pairs([("A", 300)])
-  expect read_layovers("place,minutes\nA,") fails Mistake { line: 2, .. }
+  expect layovers_in("A,5") == Map.of_pairs([("A", 300)])
+  expect layovers_in("A,") fails Mistake { line: 2, .. }
 }

@@ -8,7 +8,7 @@ import ./blocks { build_blocks }
 import ./clock
 import ./input { TripList }
 import ./report { report }
-import ./rows { Mistake }
+import ./rows { Mistake, Sheet }
 import ./timetable { Timetable, Travel }
 import ./workday { workday }
 
@@ -28,16 +28,16 @@ Options is cli.Cli { trips as "TRIPS", layover as "--layover MINUTES" }
 
 data Failure { exit_code: u8, message: Text }
 
-fn read_file<T: Owned>(file: cli.File, parse: fn(Str) -> T fails Mistake) -> T {
+fn read_file<T: Owned>(file: cli.File, parse: fn(Sheet) -> T fails Mistake) -> T {
   text = io.read_text(file.path()) catch e { fail Failure { exit_code: 2, message: e.unquoted() } }
-  parse(text) catch e {
+  parse(Sheet.of(text)) catch e {
     fail Failure { exit_code: 1, message: "{file.path().display()}:{e.line}: {e.message}" }
   }
 }
 
 fn read_timetable(files: [cli.File]) -> Timetable {
   var list = TripList.new()
-  for file in files { read_file(file, text => list.read(text)) }
+  for file in files { read_file(file, sheet => list.read(sheet)) }
   Timetable.of(list.trips)
 }
 

@@ -5,58 +5,30 @@ import ./clock { Seconds }
 
 pub data Mistake { line: Size, message: Text }
 
-// The cells of the columns that were asked for, without the spaces around them.
-pub type Row { line: Size, cells: Map<Text, Text> }
+// A line that has something in it. `cells` is none if it isn't CSV.
+pub data Row { line: Size, cells: List<Text>? }
 
-// Columns are found by their headings, in any order or case, and other columns are ignored.
-pub fn read_rows(text: Str, columns: [Str]) -> List<Row> {
-  lines = filled_lines(text)
-  header = lines.first() else Line { number: 1, cells: [] }
-  headings = header.cells.map(cell => cell.lower_ascii())
-  for column in columns {
-    count = headings.count(heading => heading == column)
-    if count != 1 {
-      problem = if count == 0 { "no" } else { "more than one" }
-      fail Mistake {
-        line: header.number,
-        message: "the header has {problem} column \"{column}\" (it needs {columns.join(",")})",
-      }
-    }
-  }
+// A file's rows. One is only refused when its cells are asked for, so mistakes come in line order.
+pub data Sheet { header: Row, rows: List<Row> }
 
+pub fn Sheet.of(text: Str) -> Sheet {
+  var rows = filled_rows(text)
+  header = if rows.is_empty() { Row { line: 1, cells: [] } } else { rows.remove(0) }
+  Sheet { header, rows }
+}
+
+// Each line is split by itself. CSV lets a quoted cell run over several lines, but then two stray
+// quotes would swallow the rows between them, and nothing could tell that from a long note.
+fn filled_rows(text: Str) -> List<Row> {
   var rows = List<Row>()
-  for line in lines[1..] {
-    if line.cells.size != headings.size {
-      message = "a row has a different number of cells than the header"
-      fail Mistake { line: line.number, message }
-    }
-
-    var cells = Map<Text, Text>()
-    for column in columns {
-      cells[column] = line.cells[headings.find(column) else panic("the header has every column")]
-    }
-
-    rows.push(Row { line: line.number, cells })
+  for index, line in text.lines() {
+    cells = split_cells(line)
+    if cells is some(found) and found.all(cell => cell.is_empty()) { continue }
+    rows.push(Row { line: index + 1, cells })
   }
 
   rows
 }
-
-type Line { number: Size, cells: List<Text> }
-
-// Each line is split by itself. CSV lets a quoted cell run over several lines, but then two stray
-// quotes would swallow the rows between them, and nothing could tell that from a long note.
-fn filled_lines(text: Str) -> List<Line> {
-  var lines = List<Line>()
-  for index, line in text.lines() {
-    cells = split_cells(line) else fail Mistake { line: index + 1, message: not_csv }
-    if not cells.all(cell => cell.is_empty()) { lines.push(Line { number: index + 1, cells }) }
-  }
-
-  lines
-}
-
-const not_csv = "the line has a stray quote or carriage return (a cell can't have a line break)"
 
 // A line's cells without the spaces around them, or none if it isn't CSV.
 fn split_cells(line: Str) -> List<Text>? {
@@ -73,22 +45,51 @@ fn split_cells(line: Str) -> List<Text>? {
 
 pub fn Row.mistake(self, message: Str) -> Mistake { Mistake { line: @line, message } }
 
-pub fn Row.cell(self, column: Str) -> Str {
-  @cells.get(column) else panic("the column wasn't asked for")
+fn Row.checked_cells(self) -> [Text] {
+  @cells else fail @mistake(
+    "the line has a stray quote or carriage return (a cell can't have a line break)"
+  )
 }
 
-pub fn Row.name(self, column: Str) -> Str {
-  if @cell(column).is_empty() { fail @mistake("\"{column}\" is blank") }
-  @cell(column)
+// Columns are found by their headings, in any order or case, and other columns are ignored.
+pub fn Sheet.check_columns(self, columns: [Str]) {
+  headings = @header.checked_cells()
+  for column in columns {
+    count = headings.count(heading => heading.equals_no_case_ascii(column))
+    if count != 1 {
+      problem = if count == 0 { "no" } else { "more than one" }
+      fail @header.mistake(
+        "the header has {problem} column \"{column}\" (it needs {columns.join(",")})"
+      )
+    }
+  }
 }
 
-pub fn Row.time(self, column: Str) -> Seconds {
-  clock.parse_time(@cell(column))
-    else fail @mistake("{column} \"{@cell(column)}\" isn't a time such as 6:05, 25:10 or 25:10:30")
+pub fn Sheet.cell(self, row: Row, column: Str) -> Text {
+  (headings, cells) = (@header.checked_cells(), row.checked_cells())
+  if cells.size != headings.size {
+    fail row.mistake("a row has a different number of cells than the header")
+  }
+
+  position = headings.find_where(heading => heading.equals_no_case_ascii(column))
+  cells[position else panic("the column wasn't checked for")]
 }
 
-pub fn Row.minutes(self, column: Str) -> Seconds {
-  clock.parse_minutes(@cell(column)) else fail @mistake(
-    "{column} \"{@cell(column)}\" isn't a whole number from 0 to {clock.max_minutes.with_commas()}"
+pub fn Sheet.name(self, row: Row, column: Str) -> Text {
+  cell = @cell(row, column)
+  if cell.is_empty() { fail row.mistake("\"{column}\" is blank") }
+  cell
+}
+
+pub fn Sheet.time(self, row: Row, column: Str) -> Seconds {
+  cell = @cell(row, column)
+  clock.parse_time(cell)
+    else fail row.mistake("{column} \"{cell}\" isn't a time such as 6:05, 25:10 or 25:10:30")
+}
+
+pub fn Sheet.minutes(self, row: Row, column: Str) -> Seconds {
+  cell = @cell(row, column)
+  clock.parse_minutes(cell) else fail row.mistake(
+    "{column} \"{cell}\" isn't a whole number from 0 to {clock.max_minutes.with_commas()}"
   )
 }

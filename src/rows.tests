@@ -1,5 +1,7 @@
 fn names_in(text: Str) -> List<Text> {
-  read_rows(text, ["place"]).map(row => copy row.name("place"))
+  sheet = Sheet.of(text)
+  sheet.check_columns(["place"])
+  sheet.rows.map(row => sheet.name(row, "place"))
 }
 
 test "a spreadsheet's export is read" {
@@ -48,14 +50,15 @@ test "a heading may be repeated, unless its column is needed" {
 }
 
 test "cells are read as times and as minutes" {
-  row = read_rows("a,b\n25:10,5", ["a", "b"])[0]
-  expect row.time("a") == 90_600 and row.minutes("b") == 300
-  expect row.time("b") fails Mistake {
+  sheet = Sheet.of("a,b\n25:10,5")
+  row = sheet.rows[0]
+  expect sheet.time(row, "a") == 90_600 and sheet.minutes(row, "b") == 300
+  expect sheet.time(row, "b") fails Mistake {
     line: 2,
     message: "b \"5\" isn't a time such as 6:05, 25:10 or 25:10:30",
   }
 
-  expect row.minutes("a") fails Mistake {
+  expect sheet.minutes(row, "a") fails Mistake {
     line: 2,
     message: "a \"25:10\" isn't a whole number from 0 to 71,582,788",
   }
