@@ -8,8 +8,34 @@ pub type Seconds = Int where 0 <= it <= max_seconds
 const max_seconds = 0xffff_ffff
 pub const max_minutes = max_seconds / 60
 
+// What H:MM or H:MM:SS means, as the claims state it. Any other text isn't a time.
+pub spec fn time_in(text: [u8]) -> Int? {
+  parts = text.parts(':')
+  if parts.size < 2 or parts.size > 3 { return none }
+  hours = try parts[0].parse_digits(10)
+  minutes = try sixtieths_in(parts[1])
+  seconds = if parts.size == 3 { try sixtieths_in(parts[2]) } else { 0 }
+  time = (hours * 60 + minutes) * 60 + seconds
+  if time < 1 << 32 { time } else { none }
+}
+
+spec fn sixtieths_in(text: [u8]) -> Int? {
+  if text.size == 2 and text.parse_digits(10) is some(n) and n < 60 { n } else { none }
+}
+
+// What a whole number of minutes means, in seconds.
+pub spec fn minutes_in(text: [u8]) -> Int? {
+  if text.parse_digits(10) is some(minutes) and minutes * 60 < 1 << 32 {
+    minutes * 60
+  } else {
+    none
+  }
+}
+
 // Reads H:MM or H:MM:SS, where the hours may be 24 or more.
 pub fn parse_time(text: Str) -> Seconds? {
+  claim result == time_in(text)
+
   // The hours are kept as they were written, so 25:10 can't become 01:10.
   claim if result is some(time) { time / 3600 == value_of_digits(text.cut(':').0, 10) }
 
@@ -23,7 +49,11 @@ pub fn parse_time(text: Str) -> Seconds? {
 }
 
 // Reads a whole number of minutes.
-pub fn parse_minutes(text: Str) -> Seconds? { Seconds.of(try parse_number(text) * 60) }
+pub fn parse_minutes(text: Str) -> Seconds? {
+  claim result == minutes_in(text)
+
+  Seconds.of(try parse_number(text) * 60)
+}
 
 fn time_of(hours: Seconds, minutes: Sixtieths, seconds: Sixtieths) -> Seconds? {
   Seconds.of(hours * 3600 + minutes * 60 + seconds)
@@ -40,6 +70,9 @@ fn parse_number(text: Str) -> Seconds? { Seconds.of(try text.parse_digits(10)) }
 
 // Writes HH:MM, and adds :SS if the seconds aren't 0.
 pub fn format_time(time: Seconds) -> Text {
+  // The text means this very time, so 25:10 can't be written as 01:10.
+  claim time_in(result) == time
+
   text = "{(time / 3600).zero_pad(2)}:{(time / 60 % 60).zero_pad(2)}"
   if time % 60 == 0 { text } else { "{text}:{(time % 60).zero_pad(2)}" }
 }
