@@ -3,7 +3,7 @@ part proofs/blocks
 
 import ./matching { Matching }
 import ./network { Network }
-import ./rules { can_follow, has_each_trip_once, is_schedule, times_run }
+import ./rules { can_follow, can_run, has_each_trip_once, is_schedule, times_run }
 import ./search { is_dead_end, is_freed, is_reached }
 import ./solver
 import ./timetable { Timetable, Travel, Trip }
@@ -36,9 +36,20 @@ pub fn build_blocks(timetable: Timetable, travel: Travel) -> List<List<Size>> {
     }
   }
 
+  // No block is empty, and they're in the order that they start.
+  claim every block in result { block.size > 0 }
+  claim every at in 1..result.size {
+    timetable.trips[result[at - 1][0]].start <= timetable.trips[result[at][0]].start
+  }
+
   network = Network.of(timetable, travel)
   matching = solver.maximum_matching(network)
   blocks = chain(matching)
+  prove every block in blocks { can_run(block, timetable.trips, travel) }
+  prove every block in blocks { has_no_overlap(block, timetable.trips) } by {
+    never_overlaps(block, timetable.trips, travel)
+  }
+
   proof is_smallest(blocks, timetable.trips, travel, network, matching)
   blocks
 }
@@ -51,6 +62,7 @@ fn chain(matching: Matching) -> List<List<Size>> {
 
   claim has_each_trip_once(result, matching.next.size)
   claim every block in result { is_chain(block, matching, matching.next.size) }
+  claim every at in 1..result.size { result[at - 1][0] < result[at][0] }
 
   var blocks = List<List<Size>>(), block_of = List<Size>()
   for trip, previous in matching.previous {
@@ -58,6 +70,7 @@ fn chain(matching: Matching) -> List<List<Size>> {
 
     // Each block has followed the matching as far as this trip.
     invariant every block in blocks { is_chain(block, matching, trip) }
+    invariant every at in 1..blocks.size { blocks[at - 1][0] < blocks[at][0] }
     invariant every number, block in blocks {
       every member in block { block_of[member] == number }
     }

@@ -1,14 +1,20 @@
 // The spec's rules, as the claims state them. They call none of the program's own logic.
 import ./timetable { Travel, Trip }
 
+// The pause that a bus needs after a trip that ends at this place.
+pub spec fn needed_layover(travel: Travel, place: Text) -> Int {
+  travel.layovers.get(place) else travel.default_layover
+}
+
+// How long it takes to drive empty from one place to another, if that can be done.
+pub spec fn needed_drive(travel: Travel, from: Text, to: Text) -> Int? {
+  if travel.deadheads.get(from) is some(times) and times.get(to) is some(time) { return time }
+  if from == to { 0 } else { none }
+}
+
 // How long a bus needs between arriving at one place and leaving from another, if it can get there.
 pub spec fn needed_gap(travel: Travel, from: Text, to: Text) -> Int? {
-  layover: Int = travel.layovers.get(from) else travel.default_layover
-  if travel.deadheads.get(from) is some(times) and times.get(to) is some(deadhead) {
-    return layover + deadhead
-  }
-
-  if from == to { layover } else { none }
+  needed_layover(travel, from) + try needed_drive(travel, from, to)
 }
 
 pub spec fn can_follow(travel: Travel, earlier: Trip, later: Trip) -> Bool {

@@ -126,3 +126,16 @@ proof fn same_total(ours: [List<Size>], other: [List<Size>], depths: [Size?], ma
 proof fn count_by_blocks(blocks: [List<Size>], trip: Size) {
   claim blocks.flat_map(block => block).count_of(trip) == times_run(blocks, trip)
 }
+
+spec fn has_no_overlap(block: [Size], trips: [Trip]) -> Bool {
+  (every trip in block { trip < trips.size }) and every j in 0..block.size {
+    every i in 0..j { trips[block[i]].end <= trips[block[j]].start }
+  }
+}
+
+proof fn never_overlaps(block: [Size], trips: [Trip], travel: Travel) {
+  require can_run(block, trips, travel)
+  claim has_no_overlap(block, trips)
+
+  if block.size > 1 { never_overlaps(block[..block.size - 1], trips, travel) }
+}
