@@ -1,5 +1,6 @@
 // Reads CSV as a spreadsheet writes it, and says on which line each mistake is.
 import csv
+import system
 import unicode
 import ./clock { Seconds }
 
@@ -12,16 +13,44 @@ pub data Row { line: Size, cells: List<Text>? }
 pub data Sheet { header: Row, rows: List<Row> }
 
 pub fn Sheet.of(text: Str) -> Sheet {
+  // The header is the first line that has something in it, and the rows are the others.
+  claim are_rows_of([result.header] + result.rows, text.lines())
+    or (are_rows_of([], text.lines())
+      and result == Sheet { header: Row { line: 1, cells: [] }, rows: [] })
+
   var rows = filled_rows(text)
   header = if rows.is_empty() { Row { line: 1, cells: [] } } else { rows.remove(0) }
   Sheet { header, rows }
 }
 
+// There's one row for each of these lines that isn't blank, in order, with its number and its
+// cells.
+spec fn are_rows_of(rows: [Row], lines: [Str]) -> Bool {
+  (every row in rows {
+    1 <= row.line <= lines.size
+      and row.cells == split_cells(lines[row.line - 1])
+      and not is_blank(row.cells)
+  })
+    and (every at in 1..rows.size { rows[at - 1].line < rows[at].line })
+    and every index, line in lines {
+      is_blank(split_cells(line)) or any row in rows { row.line == index + 1 }
+    }
+}
+
+spec fn is_blank(cells: List<Text>?) -> Bool {
+  cells is some(found) and every cell in found { cell == "" }
+}
+
 // Each line is split by itself. CSV lets a quoted cell run over several lines, but then two stray
 // quotes would swallow the rows between them, and nothing could tell that from a long note.
 fn filled_rows(text: Str) -> List<Row> {
+  claim are_rows_of(result, text.lines())
+
   var rows = List<Row>()
-  for index, line in text.lines() {
+  lines = text.lines()
+  for index, line in lines {
+    invariant are_rows_of(rows, lines[..index])
+
     cells = split_cells(line)
     if cells is some(found) and found.all(cell => cell.is_empty()) { continue }
     rows.push(Row { line: index + 1, cells })
@@ -32,6 +61,20 @@ fn filled_rows(text: Str) -> List<Row> {
 
 // A line's cells without the spaces around them, or none if it isn't CSV.
 fn split_cells(line: Str) -> List<Text>? {
+  claim if line.has('\r') { result is none }
+
+  // A line with no quotes is split at every comma.
+  claim if line.size > 0
+      and not (line.has('"') or line.has('\r') or line.has('\n') or line.starts_with("\u{feff}")) {
+    result is some(cells) and are_trimmed(cells, line.parts(','))
+  }
+
+  // One that has quotes is split as RFC 4180 says, if it follows that.
+  spec body = csv.without_bom(line, true)
+  claim if not line.has('\r') and csv.is_table(body, ',', system.no_limit) {
+    result is some(cells) and are_trimmed(cells, csv.table_of(body, ',').first() else [])
+  }
+
   if line.has('\r') { return none }  // Some programs end a line with this alone.
   rows = csv.rows(line, ',') catch _ {
     // Strict CSV has no spaces around a quoted cell.
@@ -41,6 +84,12 @@ fn split_cells(line: Str) -> List<Text>? {
 
   cells = rows.first() else return []
   cells.map(cell => copy unicode.trim(cell))
+}
+
+spec fn are_trimmed(cells: [Text], written: [List<u8>]) -> Bool {
+  cells.size == written.size and every at, cell in cells {
+    any raw: Text { raw == written[at] and cell == unicode.trim(raw) }
+  }
 }
 
 pub fn Row.mistake(self, message: Str) -> Mistake { Mistake { line: @line, message } }
