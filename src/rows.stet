@@ -2,7 +2,7 @@
 import csv
 import system
 import unicode
-import ./clock { Seconds }
+import ./clock { Seconds, minutes_in, time_in }
 
 pub data Mistake { line: Size, message: Text }
 
@@ -100,8 +100,37 @@ fn Row.checked_cells(self) -> [Text] {
   )
 }
 
+// The header has each of these columns once.
+pub spec fn Sheet.has_columns(self, columns: [Str]) -> Bool {
+  @header.cells is some(headings) and every column in columns {
+    headings.count(heading => heading.equals_no_case_ascii(column)) == 1
+  }
+}
+
+// What a row has under this heading, or none if the row doesn't line up with the header.
+pub spec fn Sheet.cell_in(self, row: Row, column: Str) -> Text? {
+  (some(headings), some(cells)) = (@header.cells, row.cells) else return none
+  if cells.size != headings.size { return none }
+  cells[try headings.find_where(heading => heading.equals_no_case_ascii(column))]
+}
+
+pub spec fn Sheet.name_in(self, row: Row, column: Str) -> Text? {
+  if @cell_in(row, column) is some(cell) and cell != "" { cell } else { none }
+}
+
+pub spec fn Sheet.time_in(self, row: Row, column: Str) -> Int? {
+  time_in(try @cell_in(row, column))
+}
+
+pub spec fn Sheet.minutes_in(self, row: Row, column: Str) -> Int? {
+  minutes_in(try @cell_in(row, column))
+}
+
 // Columns are found by their headings, in any order or case, and other columns are ignored.
 pub fn Sheet.check_columns(self, columns: [Str]) {
+  claim succeeds == @has_columns(columns)
+  claim if fails Mistake { line, .. } { line == @header.line }
+
   headings = @header.checked_cells()
   for column in columns {
     count = headings.count(heading => heading.equals_no_case_ascii(column))
@@ -115,6 +144,10 @@ pub fn Sheet.check_columns(self, columns: [Str]) {
 }
 
 pub fn Sheet.cell(self, row: Row, column: Str) -> Text {
+  proved require @has_columns([column])
+  claim if succeeds { @cell_in(row, column) == result } else { @cell_in(row, column) is none }
+  claim if fails Mistake { line, .. } { line == row.line }
+
   (headings, cells) = (@header.checked_cells(), row.checked_cells())
   if cells.size != headings.size {
     fail row.mistake("a row has a different number of cells than the header")
@@ -125,18 +158,30 @@ pub fn Sheet.cell(self, row: Row, column: Str) -> Text {
 }
 
 pub fn Sheet.name(self, row: Row, column: Str) -> Text {
+  proved require @has_columns([column])
+  claim if succeeds { @name_in(row, column) == result } else { @name_in(row, column) is none }
+  claim if fails Mistake { line, .. } { line == row.line }
+
   cell = @cell(row, column)
   if cell.is_empty() { fail row.mistake("\"{column}\" is blank") }
   cell
 }
 
 pub fn Sheet.time(self, row: Row, column: Str) -> Seconds {
+  proved require @has_columns([column])
+  claim if succeeds { @time_in(row, column) == result } else { @time_in(row, column) is none }
+  claim if fails Mistake { line, .. } { line == row.line }
+
   cell = @cell(row, column)
   clock.parse_time(cell)
     else fail row.mistake("{column} \"{cell}\" isn't a time such as 6:05, 25:10 or 25:10:30")
 }
 
 pub fn Sheet.minutes(self, row: Row, column: Str) -> Seconds {
+  proved require @has_columns([column])
+  claim if succeeds { @minutes_in(row, column) == result } else { @minutes_in(row, column) is none }
+  claim if fails Mistake { line, .. } { line == row.line }
+
   cell = @cell(row, column)
   clock.parse_minutes(cell) else fail row.mistake(
     "{column} \"{cell}\" isn't a whole number from 0 to {clock.max_minutes.with_commas()}"
