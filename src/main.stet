@@ -7,9 +7,10 @@ import system
 import ./blocks { build_blocks }
 import ./clock
 import ./input { TripList }
+import ./layouts { are_deadheads_of, are_layovers_of, are_trips_of }
 import ./report { report }
 import ./rows { Mistake, Sheet }
-import ./timetable { Timetable, Travel }
+import ./timetable { Timetable, Travel, Trip }
 import ./workday { workday }
 
 // Chains one service day's trips into the fewest vehicle blocks. Each TRIPS file is CSV with the
@@ -26,22 +27,75 @@ type Minutes = Int where 0 <= it <= clock.max_minutes
 
 Options is cli.Cli { trips as "TRIPS", layover as "--layover MINUTES" }
 
-data Failure { exit_code: u8, message: Text }
+data Failure { exit_code: u8, message: Text } where exit_code != 0
+
+// The trips are those in the files' rows: one for each row, and no others.
+spec fn are_trips_from(trips: [Trip], files: [cli.File]) -> Bool {
+  any groups: List<List<Trip>> {
+    are_groups_from(groups, files) and is_permutation(trips, groups.flat_map(group => group))
+  }
+}
+
+spec fn are_groups_from(groups: [List<Trip>], files: [cli.File]) -> Bool {
+  groups.size == files.size and every at, file in files {
+    any read_sheet(named) returned sheet { named == file and are_trips_of(groups[at], sheet) }
+  }
+}
+
+// The deadheads and layovers are those that the options name.
+spec fn is_travel_from(travel: Travel, options: Options) -> Bool {
+  travel.default_layover == options.layover * 60
+    and (if options.deadheads is some(file) {
+      any read_sheet(named) returned sheet {
+        named == file and are_deadheads_of(travel.deadheads, sheet, sheet.rows)
+      }
+    } else {
+      travel.deadheads.is_empty()
+    })
+    and if options.layovers is some(file) {
+      any read_sheet(named) returned sheet {
+        named == file and are_layovers_of(travel.layovers, sheet, sheet.rows)
+      }
+    } else {
+      travel.layovers.is_empty()
+    }
+}
+
+fn read_sheet(file: cli.File) -> Sheet {
+  claim if succeeds {
+    any io.read_text(path, _) returned text { path == file.path() and result == Sheet.of(text) }
+  }
+
+  text = io.read_text(file.path()) catch e { fail Failure { exit_code: 2, message: e.unquoted() } }
+  Sheet.of(text)
+}
 
 fn read_file<T: Owned>(file: cli.File, parse: fn(Sheet) -> T fails Mistake) -> T {
-  text = io.read_text(file.path()) catch e { fail Failure { exit_code: 2, message: e.unquoted() } }
-  parse(Sheet.of(text)) catch e {
+  sheet = read_sheet(file)
+  parse(sheet) catch e {
     fail Failure { exit_code: 1, message: "{file.path().display()}:{e.line}: {e.message}" }
   }
 }
 
 fn read_timetable(files: [cli.File]) -> Timetable {
+  claim if succeeds { are_trips_from(result.trips, files) }
+
   var list = TripList.new()
-  for file in files { read_file(file, sheet => list.read(sheet)) }
+  spec var groups = List<List<Trip>>()
+  for at, file in files {
+    invariant are_groups_from(groups, files[..at]) and list.trips == groups.flat_map(group => group)
+
+    spec count = list.trips.size
+    read_file(file, sheet => list.read(sheet))
+    spec groups = groups + [list.trips[count..]]
+  }
+
   Timetable.of(list.trips)
 }
 
 fn read_travel(options: Options) -> Travel {
+  claim if succeeds { is_travel_from(result, options) }
+
   var travel = Travel { default_layover: options.layover * 60 }
   if options.deadheads is some(file) { travel.deadheads = read_file(file, input.read_deadheads) }
   if options.layovers is some(file) { travel.layovers = read_file(file, input.read_layovers) }
@@ -56,6 +110,30 @@ fn warn_of_unknown(places: [Text]) {
 }
 
 fn run(options: Options) {
+  // The blocks are built from what the files hold.
+  claim before build_blocks(timetable, travel) {
+    are_trips_from(timetable.trips, options.trips) and is_travel_from(travel, options)
+  }
+
+  // What's printed is the report of those blocks' workdays, and nothing else.
+  claim if succeeds {
+    any build_blocks(timetable, travel) returned blocks {
+      any report(workdays) returned text {
+        io.printed() == text.bytes
+          and workdays.size == blocks.size
+          and every at, block in blocks { workdays[at] == workday(timetable, travel, block) }
+      }
+    }
+  }
+
+  // Nothing is printed if a file has a mistake or can't be read.
+  claim before io.with_stdout(_) {
+    read_sheet never failed
+      and TripList.read never failed
+      and input.read_deadheads never failed
+      and input.read_layovers never failed
+  }
+
   timetable = read_timetable(options.trips)
   travel = read_travel(options)
   warn_of_unknown(travel.unknown_places(timetable))
@@ -66,6 +144,9 @@ fn run(options: Options) {
 }
 
 fn main() -> u8 {
+  // A run that stopped never exits with 0.
+  claim if run failed _ { result != 0 }
+
   // A second --deadheads would otherwise replace the first without a word.
   options = cli.read<Options>("blocks", reject_repeats: true) catch e { return cli.report(e) }
   run(options) catch e {
