@@ -1,21 +1,61 @@
 // The text that the scheduler reads.
 import unicode
-import ./clock { format_length, format_time }
+import ./clock { format_length, format_time, time_in }
 import ./workday { Activity }
 
 // The fleet comes last, where it stays on the screen.
 pub fn report(workdays: [List<Activity>]) -> Text {
+  // Each workday is there once, in order, and the fleet is the number of them.
+  claim result
+    == range_list(0, workdays.size).flat_map(at => block_text(at + 1, workdays[at]).bytes)
+      + fleet_line(workdays).bytes
+
   var text = ""
   for index, activities in workdays {
-    span =
-      "{format_time(activities[0].start)} to {format_time(activities[activities.size - 1].end)}"
-    text.add("Block {index + 1}: {span}, {totals([activities])}\n")
-    text.add(unicode.format_table(activities.map(row), [:right, :right, :right]))
-    text.add("\n")
+    invariant text == range_list(0, index).flat_map(at => block_text(at + 1, workdays[at]).bytes)
+
+    text.add(block_text(index + 1, activities))
   }
 
-  text.add("Minimum fleet: {workdays.size.with_noun("bus", "buses")} for {totals(workdays)}\n")
+  text.add(fleet_line(workdays))
   text
+}
+
+fn block_text(number: Int, activities: [Activity]) -> Text {
+  // The heading's times mean the block's own, and so do those in each row of its table.
+  claim any start: Text {
+    any end: Text {
+      time_in(start) == activities[0].start
+        and time_in(end) == activities[activities.size - 1].end
+        and result.starts_with("Block {number}: {start} to {end}, ")
+    }
+  }
+
+  claim any unicode.format_table(rows, _) returned table {
+    result.ends_with(" empty\n{table}\n")
+      and rows.size == activities.size
+      and every at, activity in activities { has_times(rows[at], activity) }
+  }
+
+  start = format_time(activities[0].start)
+  end = format_time(activities[activities.size - 1].end)
+  table = unicode.format_table(activities.map(row), [:right, :right, :right])
+  "Block {number}: {start} to {end}, {totals([activities])}\n{table}\n"
+}
+
+spec fn has_times(cells: [Text], activity: Activity) -> Bool {
+  cells.size >= 2
+    and cells[0].starts_with("  ")
+    and time_in(cells[0].bytes[2..]) == activity.start
+    and time_in(cells[1]) == activity.end
+}
+
+fn fleet_line(workdays: [List<Activity>]) -> Text {
+  claim result.bytes.starts_with(
+    "Minimum fleet: ".bytes + decimal_with_commas(workdays.size) + " bus".bytes
+  )
+
+  "Minimum fleet: {workdays.size.with_noun("bus", "buses")} for {totals(workdays)}\n"
 }
 
 fn totals(workdays: [List<Activity>]) -> Text {
@@ -31,6 +71,8 @@ fn totals(workdays: [List<Activity>]) -> Text {
 fn length(activity: Activity) -> Int { Int(activity.end) - activity.start }
 
 fn row(activity: Activity) -> List<Text> {
+  claim has_times(result, activity)
+
   route = "{activity.from} -> {activity.to}"
   (what, place): (Text, Text) = match activity.kind {
     :trip(id) => ("trip {id}", route)
