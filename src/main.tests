@@ -1,5 +1,6 @@
 // These tests run the real main on a simulated machine.
 import server/scenarios { CommandResult, run_command, start_command, write_file }
+import ./model { Day }
 
 const trips: [u8] = embed "../example/trips.csv"
 const deadheads: [u8] = embed "../example/deadheads.csv"
@@ -116,6 +117,9 @@ test "a damaged file is either scheduled or refused" (position: u16, byte: u8?) 
       expect outcome.exit_code == 1
         and outcome.stdout == ""
         and outcome.stderr.starts_with("blocks: trips:")
+    } else {
+      rows = damaged.split('\n').list().count(line => line.has(':'))
+      expect outcome.stdout.contains(" for {rows.with_noun("trip")}, ")
     }
   })
 }
@@ -125,5 +129,135 @@ test "a reader that goes away ends the tool with 141" with scenarios {
     process = start_command("trips")
     process.close_output()
     expect process.wait_for_exit(1m) == 141
+  })
+}
+
+// The ways in which people and programs write the same table.
+data Style {
+  is_quoted: Bool,
+  has_spaces: Bool,
+  has_notes: Bool,
+  is_reversed: Bool,
+  is_from_excel: Bool,
+}
+
+fn Style.write(self, table: [List<Text>]) -> Text {
+  var text = if @is_from_excel { "\u{feff}" } else { "" }
+  for row in table {
+    var cells = copy row
+    if @has_notes { cells = ["note"] + cells + ["note"] }
+    if @is_reversed { cells.reverse() }
+    if @is_quoted { cells = cells.map(cell => "\"{cell}\"") }
+    if @has_spaces { cells = cells.map(cell => " {cell} ") }
+    text.add(cells.join(",") + if @is_from_excel { "\r\n,,\r\n" } else { "\n" })
+  }
+
+  text
+}
+
+// The sample days go in whole minutes.
+fn written_time(time: Int) -> Text { "{time / 3600}:{(time / 60 % 60).zero_pad(2)}" }
+
+fn write_day(day: Day, style: Style) {
+  header: List<Text> = ["Trip", "From", "Start", "To", "End"]
+  var files = List.filled(2, List<List<Text>>.filled(1, header))
+  for at, trip in day.timetable().trips.reversed() {
+    files[at % 2].push([
+      trip.id,
+      trip.from,
+      written_time(trip.start),
+      trip.to,
+      written_time(trip.end),
+    ])
+  }
+
+  var drives: List<List<Text>> = [["from", "to", "minutes"]]
+  var pauses: List<List<Text>> = [["place", "minutes"]]
+  for from in model.Place.all {
+    if day.layovers[Int(from)] is some(steps) { pauses.push([from.name, "{steps * 30}"]) }
+    for to in model.Place.all {
+      minutes = if day.deadheads[Int(from)][Int(to)] is some(steps) { "{steps * 30}" } else { "" }
+      drives.push([from.name, to.name, minutes])
+    }
+  }
+
+  write_file("one", style.write(files[0]))
+  write_file("two", style.write(files[1]))
+  write_file("deadheads", style.write(drives))
+  write_file("layovers", style.write(pauses))
+}
+
+// The line of the report for something that takes these times, with single spaces.
+fn line_for(start: Int, end: Int, what: Str) -> Text {
+  "{written_time(start)} {written_time(end)} {(end - start) / 60} min {what}"
+}
+
+// What the report should say of a bus that runs these trips, and how many minutes it drives empty.
+fn expected_block(day: Day, number: Int, block: [Trip]) -> (List<Text>, Int) {
+  var lines = List<Text>(), empty = 0
+  for at, trip in block {
+    if at > 0 {
+      last = block[at - 1]
+      expect day.may_follow(last, trip)
+      (from, to) = (model.place_number(last.to), model.place_number(trip.from))
+      leaves = last.end + (day.layovers[from] else day.default_layover) * 1800
+      arrives = leaves + (day.deadheads[from][to] else 0) * 1800
+      if leaves > last.end {
+        lines.push(line_for(last.end, leaves, "layover at {last.to}"))
+      }
+
+      if arrives > leaves or from != to {
+        lines.push(line_for(leaves, arrives, "empty run {last.to} -> {trip.from}"))
+      }
+
+      if trip.start > arrives {
+        lines.push(line_for(arrives, trip.start, "wait at {trip.from}"))
+      }
+
+      empty += (arrives - leaves) / 60
+    }
+
+    lines.push(line_for(trip.start, trip.end, "trip {trip.id} {trip.from} -> {trip.to}"))
+  }
+
+  span = "{written_time(block[0].start)} to {written_time(block[block.size - 1].end)}"
+  lines.insert(0, "Block {number}: {span}, {block.size.with_noun("trip")}, {empty} min empty")
+  (lines, empty)
+}
+
+// Only the choice of which trips share a bus is taken from the output.
+test "any day's files give the report that the model expects" (rules: Day, seed: u64, style: Style)
+    with scenarios {
+  day = rules.with_random_trips(seed, 8)
+  day_trips = day.timetable().trips
+  scenarios.run(main, autostart: false, () => {
+    write_day(day, style)
+    outcome = run_command(
+      "one two --deadheads deadheads --layovers layovers --layover {day.default_layover * 30}"
+    )
+    expect outcome.exit_code == 0
+
+    printed = outcome.stdout.lines().map(line => line.words().list().join(" "))
+    var blocks = List<List<Trip>>()
+    for line in printed {
+      if line.starts_with("Block") { blocks.push([]) }
+      for trip in day_trips {
+        if line.contains(" trip {trip.id} ") { blocks[blocks.size - 1].push(trip) }
+      }
+    }
+
+    expect blocks.flat_map(block => block.map(trip => trip.id)).sorted()
+      == day_trips.map(trip => trip.id).sorted()
+    expect blocks.map(block => block[0].start).is_sorted()
+
+    var expected = List<Text>(), total_empty = 0
+    for index, block in blocks {
+      (lines, empty) = expected_block(day, index + 1, block)
+      expected += lines + [""]
+      total_empty += empty
+    }
+
+    buses = day.fleet_by_trying_all().with_noun("bus", "buses")
+    expect printed == expected + ["Minimum fleet: {buses} for 8 trips, {total_empty} min empty"]
   })
 }

@@ -44,7 +44,9 @@ pub fn Day.travel(self) -> Travel {
   travel
 }
 
-fn place_number(name: Str) -> Int { Int(Place.from_name(name) else panic("not a sample place")) }
+pub fn place_number(name: Str) -> Int {
+  Int(Place.from_name(name) else panic("not a sample place"))
+}
 
 // "One trip may follow another only if there's time for both the deadhead and the layover, and a
 // missing travel time between different places means that the connection can't be made."
