@@ -1,4 +1,6 @@
+import random
 import ./model { Day }
+import ./timetable { Timetable, Travel, Trip }
 
 test "a bus gives up its first choice if that saves a bus" {
   (timetable, travel) = model.greedy_trap()
@@ -9,4 +11,32 @@ test "the matching is as large as the textbook algorithm's" (rules: Day, seed: u
   day = rules.with_random_trips(seed, 40)
   matching = maximum_matching(Network.of(day.timetable(), day.travel()))
   expect matching.last_trips().size == day.fleet_by_matching()
+}
+
+// No proof says that a round always finds its path, and three places only need short ones. Here
+// each trip has places of its own, and the drives that a full fleet needs are the slowest. All the
+// trips of a wave run at once, so the minimum is the size of a wave.
+test "a day of long paths among many places is finished" (seed: u64) {
+  (waves, buses) = (3, 40)
+  var rng = random.new(seed), trips = List<Trip>(), travel = Travel {}
+  for wave in 0..waves {
+    var successors = List.filled_by(buses, bus => bus)
+    rng.shuffle(edit successors)
+    for bus, successor in successors {
+      id = "{wave}-{bus}"
+      trips.push(Trip {
+        id,
+        from: "start {id}",
+        start: wave * 100,
+        to: "end {id}",
+        end: wave * 100 + 50,
+      })
+
+      edit times = travel.deadheads.get_or_insert("end {id}", Map())
+      for _ in 0..2 { times["start {wave + 1}-{rng.below(buses)}"] = rng.below(50) }
+      times["start {wave + 1}-{successor}"] = 50
+    }
+  }
+
+  expect maximum_matching(Network.of(Timetable.of(trips), travel)).last_trips().size == buses
 }
