@@ -86,6 +86,7 @@ fn chain(matching: Matching) -> List<List<Size>> {
 
     if previous is some(earlier) {
       block = block_of[earlier]
+      proof joins_block(blocks, block, trip)
       blocks[block].push(trip)
       block_of.push(block)
     } else {

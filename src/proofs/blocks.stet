@@ -139,3 +139,9 @@ proof fn never_overlaps(block: [Size], trips: [Trip], travel: Travel) {
 
   if block.size > 1 { never_overlaps(block[..block.size - 1], trips, travel) }
 }
+
+// Without this, the proof that `chain` keeps each trip once is at the limit of the search.
+proof fn joins_block(blocks: [List<Size>], number: Size, trip: Size) {
+  require number < blocks.size, has_each_trip_once(blocks, trip)
+  claim has_each_trip_once(blocks.with_item_at(number, blocks[number] + [trip]), trip + 1)
+}
