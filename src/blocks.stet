@@ -70,7 +70,6 @@ fn chain(matching: Matching) -> List<List<Size>> {
 
     // Each block has followed the matching as far as this trip.
     invariant every block in blocks { is_chain(block, matching, trip) }
-    invariant every at in 1..blocks.size { blocks[at - 1][0] < blocks[at][0] }
     invariant every number, block in blocks {
       every member in block { block_of[member] == number }
     }

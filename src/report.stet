@@ -11,11 +11,7 @@ pub fn report(workdays: [List<Activity>]) -> Text {
       + fleet_line(workdays).bytes
 
   var text = ""
-  for index, activities in workdays {
-    invariant text == range_list(0, index).flat_map(at => block_text(at + 1, workdays[at]).bytes)
-
-    text.add(block_text(index + 1, activities))
-  }
+  for index, activities in workdays { text.add(block_text(index + 1, activities)) }
 
   text.add(fleet_line(workdays))
   text

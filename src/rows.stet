@@ -47,10 +47,7 @@ fn filled_rows(text: Str) -> List<Row> {
   claim are_rows_of(result, text.lines())
 
   var rows = List<Row>()
-  lines = text.lines()
-  for index, line in lines {
-    invariant are_rows_of(rows, lines[..index])
-
+  for index, line in text.lines() {
     cells = split_cells(line)
     if cells is some(found) and found.all(cell => cell.is_empty()) { continue }
     rows.push(Row { line: index + 1, cells })

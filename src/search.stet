@@ -88,6 +88,7 @@ fn reach_from(
       departures = network.departures[route.place]
       while unreached[route.place] > 0
           and departures[unreached[route.place] - 1].start >= arrival.end + route.gap {
+        // The counts and the list of new trips keep up with the marks.
         invariant are_counts(unreached, depths, network) and has_added(old depths, depths, reached)
         invariant every done in level[..at] { is_explored(depths, network, done) }
         invariant every i in 0..index {

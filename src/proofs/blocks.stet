@@ -115,7 +115,7 @@ proof fn same_total(ours: [List<Size>], other: [List<Size>], depths: [Size?], ma
     our_trips.count_of(trip) == other_trips.count_of(trip)
   } by {
     count_by_blocks(ours, trip)
-    count_by_blocks(other, trip)
+    count_by_blocks(other, trip)  // The same holds on both sides.
   }
 
   permutation_sum(our_trips, other_trips, trip => score(trip, depths, matching))
