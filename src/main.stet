@@ -127,6 +127,7 @@ fn run(options: Options) {
   }
 
   // Nothing is printed if a file has a mistake or can't be read.
+  claim never uses Stdout except [io.with_stdout]
   claim before io.with_stdout(_) {
     read_sheet never failed
       and TripList.read never failed
@@ -144,7 +145,12 @@ fn run(options: Options) {
 }
 
 fn main() -> u8 {
-  // A run that stopped never exits with 0.
+  // A valid command line is run as it was given, and a run that stopped never exits with 0.
+  claim after cli.read(_, _, _, _, _) returned _ { run called }
+  claim before run(used) {
+    any cli.read<Options>(_, _, _, _, _) returned given { identical(used, given) }
+  }
+
   claim if run failed _ { result != 0 }
 
   // A second --deadheads would otherwise replace the first without a word.
