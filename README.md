@@ -44,7 +44,8 @@ columns may be in any order, and others are ignored.
   in one place takes no time, unless you list a time from that place to itself.
 - A layover belongs to the place where a trip ends, and comes on top of any deadhead. Places that
   aren't listed get `--layover MINUTES`, or 0.
-- Names have to match exactly. You get a warning about any place that no trip uses.
+- Names have to match exactly. You get a warning about any place that has a deadhead or a layover,
+  but no trip.
 
 The fleet is the minimum, but the empty running may not be. If the smallest fleet needs no empty
 runs, it gets none.
@@ -57,22 +58,48 @@ seconds, or a minute or two with a full table of a million deadheads.
 
 ## How sure it is
 
-**Proved,** for any trips, deadheads and layovers, once they've been read:
+The proofs are about runs that finish, and they trust Stet's compiler and libraries.
 
-- Every trip is in exactly one block.
+**Proved about the files** (src/rows.stet, and src/input.stet against src/layouts.stet):
+
+- Each line after the header is one row, unless all its cells are empty. No lines are joined.
+- Each row of each trip file becomes one trip, with that row's id, places and times, and there are
+  no other trips. The deadheads and layovers are those in their files and `--layover`, and no
+  others.
+- Times and minutes are read as they're written, so 25:10 can't be read as 01:10.
+- The reader accepts a file exactly if its header has each needed column once and every row is
+  valid: it has the header's number of cells, its names, times and minutes can be read, a trip ends
+  after it starts, and nothing is listed twice. Otherwise it gives the line of the first mistake, no
+  blocks are printed, and the exit code isn't 0.
+
+Splitting a line into cells is proved if the line is strict CSV (RFC 4180). Allowing spaces around a
+quoted cell, and refusing a line that has a stray quote, are only tested.
+
+**Proved about the blocks** (src/blocks.stet against src/rules.stet):
+
+- Every trip is in exactly one block, and blocks are in the order that they start.
 - Each connection has time for the layover and the deadhead. No bus is on two trips at once, or goes
   to another place without a travel time.
-- No schedule that keeps those rules has fewer blocks.
-- Each activity in a block begins when and where the one before it ended.
+- No schedule that keeps those rules has fewer blocks. src/proofs/blocks.stet explains why.
 
-It's also proved that a time that's read keeps its hours, so 25:10 can't be read as 01:10.
-src/rules.stet states the rules, src/blocks.stet has the main claims, and src/proofs/blocks.stet
-explains why the fleet is the minimum.
+**Proved about what's printed** (src/workday.stet and src/report.stet):
 
-**Only tested:** the rest of reading the files and options; which activities a block shows, and the
-report's text, times and totals; the warning; avoiding needless empty runs; and that a run finishes
-without crashing. The tests compare fleets with an exhaustive search and with a textbook matching,
-and run 100,000 trips whose minimum is known.
+- A workday has just its block's trips, in order, with their own places and times. Between two trips
+  come the layover and the empty run, at the lengths that were given, and then any wait. Neither is
+  left out unless it takes no time. Each activity begins when and where the one before it ended.
+- The report has each workday once, in order, and the fleet that it gives is the number of them.
+- The times in a block's heading, and in each row of its table, are written so that they mean the
+  workday's own times, so 25:10 can't be written as 01:10. That proof stops at the table's cells.
+  Lining them up is left to a library, and is only tested.
+
+src/main.stet proves that the command joins these up: it builds the blocks from the files that its
+options name, and prints their report.
+
+**Only tested:** reading the command line; the text of a message, including the file and line that
+it shows, and which exit code goes with it; the report's names, lengths and totals; the warning;
+avoiding needless empty runs; and that a run finishes without crashing. The tests compare fleets
+with an exhaustive search and with a textbook matching, compare whole reports with a model's on
+generated files, and run 100,000 trips whose minimum is known.
 
 **Checked as it runs:** each round of matching saves a bus. If one didn't, the program would stop
 with an error and print no blocks.
