@@ -63,3 +63,50 @@ test "cells are read as times and as minutes" {
     message: "a \"25:10\" isn't a whole number from 0 to 71,582,788",
   }
 }
+
+type Mark = quote | comma | space | tab | letter
+
+table written(mark: Mark) -> Str {
+  :quote  => "\""
+  :comma  => ","
+  :space  => " "
+  :tab    => "\t"
+  :letter => "a"
+}
+
+// A slow model of a line, which doesn't use the CSV library. A comma ends a cell unless a quote is
+// open. Without its outer spaces, a cell has no quotes, or is in quotes and doubles those inside.
+fn model_cells(line: Str) -> List<Text>? {
+  var pieces = List<Text>()
+  for part in line.split(',') {
+    if pieces.last() is some(last) and last.count("\"") % 2 == 1 {
+      pieces[pieces.size - 1].add(",{part}")
+    } else {
+      pieces.push(part)
+    }
+  }
+
+  var cells = List<Text>()
+  for piece in pieces {
+    if piece.has('"') {
+      inside = try (try piece.trim().strip_prefix("\"")).strip_suffix("\"")
+      if inside.replace("\"\"", "").has('"') { return none }
+      cells.push(inside.replace("\"\"", "\"").trim())
+    } else {
+      cells.push(piece.trim())
+    }
+  }
+
+  cells
+}
+
+// The claims leave out a line that isn't strict CSV.
+test "every short line is split or refused as the model says" {
+  var lines: List<Text> = [""]
+  for _ in 0..7 {
+    lines = lines.flat_map(line => Mark.all.map(mark => "{line}{written(mark)}"))
+    for line in lines {
+      expect (line, split_cells(line)) == (line, model_cells(line))
+    }
+  }
+}
