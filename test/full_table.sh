@@ -1,0 +1,38 @@
+#!/bin/sh
+# A table with a deadhead for every pair of places mustn't take much longer than one with just the
+# short drives, since buses seldom need the others. It compares CPU times, so any machine will do.
+set -eu
+
+# Writes 20,000 trips among 400 places on a map, all the drives between them, and the short ones.
+awk 'function clock(t) { return sprintf("%d:%02d", t / 60, t % 60) }
+function random(n) { seed = seed * 16807 % 2147483647; return seed % n }
+function drive(a, b) { return 1 + int(sqrt((x[a] - x[b]) ^ 2 + (y[a] - y[b]) ^ 2) / 10) }
+function trip(from, start, to, minutes) {
+  print "T" ++trips ",P" from "," clock(start) ",P" to "," clock(start + minutes) > "trips.csv"
+}
+BEGIN {
+  seed = 1; places = 400
+  for (a = 0; a < places; a++) { x[a] = random(800); y[a] = random(800) }
+
+  print "from,to,minutes" > "full.csv"; print "from,to,minutes" > "short.csv"
+  for (a = 0; a < places; a++)
+    for (b = 0; b < places; b++) {
+      if (a == b) continue
+      print "P" a ",P" b "," drive(a, b) > "full.csv"
+      if (drive(a, b) <= 15) print "P" a ",P" b "," drive(a, b) > "short.csv"
+    }
+
+  print "trip,from,start,to,end" > "trips.csv"
+  while (trips < 20000) trip(random(places), 300 + random(1200), random(places), 15 + random(55))
+}'
+
+# Prints the CPU seconds that a run with this table takes.
+seconds() {
+  ("$PROGRAM" trips.csv --deadheads "$1" --layover 5 > out && times > used)
+  awk 'NR == 2 { split($1, user, /[ms]/); print user[1] * 60 + user[2] }' used
+}
+
+short=$(seconds short.csv)
+full=$(seconds full.csv)
+echo "$short s with the short drives, $full s with all"
+awk -v short="$short" -v full="$full" 'BEGIN { exit !(full <= 3 * short + 1) }'
