@@ -53,8 +53,8 @@ runs, it gets none.
 The exit code is 1 for a mistake in a file, 2 for a wrong command line or a file that can't be read,
 and 3 if the output couldn't be written.
 
-A day of 20,000 trips among 200 places takes a few seconds. One of 100,000 trips takes about 10
-seconds, or a minute or two with a full table of a million deadheads.
+With a deadhead for every pair of places, a day of 20,000 trips among 200 places takes about a
+second. One of 100,000 trips takes 3 to 10 seconds, or up to half a minute among 1,000 places.
 
 ## How sure it is
 

@@ -24,6 +24,13 @@ pub spec fn Matching.fits(self, network: Network) -> Bool {
   }
 }
 
+// It's a matching of the same trips, and each new pair is a connection in this network.
+pub spec fn Matching.follows_from(self, before: Matching, network: Network) -> Bool {
+  @next.size == before.next.size and every trip, next in @next {
+    if next is some(later) { next == before.next[trip] or network.connects(trip, later) }
+  }
+}
+
 // Gives each trip a bus of its own.
 pub fn Matching.new(trip_count: Size) -> Matching {
   Matching { next: List.filled(trip_count, none), previous: List.filled(trip_count, none) }

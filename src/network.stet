@@ -80,6 +80,18 @@ pub fn Network.of(timetable: Timetable, travel: Travel) -> Network {
   Network { departures, arrivals, routes }
 }
 
+// The same trips, with at most `count` routes from each place.
+pub fn Network.with_shortest_routes(self, count: Size) -> Network {
+  claim result.arrivals.size == @arrivals.size
+  claim every earlier: Int {
+    every later: Int {
+      if result.connects(earlier, later) { @connects(earlier, later) }
+    }
+  }
+
+  Network { ..self, routes: @routes.map(routes => copy routes.first_items(count)) }
+}
+
 // Numbers the places where trips start, and lists each one's departures.
 fn group_departures(timetable: Timetable) -> (Map<Text, Size>, List<List<Departure>>) {
   claim are_departures(result.1, timetable.trips, timetable.trips.size, result.0)

@@ -9,10 +9,32 @@ pub fn maximum_matching(network: Network) -> Matching {
   claim result.fits(network)
   claim any depths: List<Size?> { is_dead_end(depths, network, result) }
 
-  var matching = without_empty_runs(network)
+  // A round tries every route of every trip, and a large day takes a hundred rounds or more. But
+  // short drives save nearly all the buses, so most rounds can do with a few routes from each
+  // place.
+  var matching = without_empty_runs(network), route_count: Size = 2
+  while network.routes.any(routes => routes.size > route_count) {
+    invariant matching.fits(network)
+
+    save_all_buses(network.with_shortest_routes(route_count), edit matching)
+    route_count *= 2
+  }
+
+  save_all_buses(network, edit matching)
+  matching
+}
+
+// Runs rounds until this network's routes can't save another bus.
+fn save_all_buses(network: Network, edit matching: Matching) {
+  proved require matching.next.size == network.arrivals.size
+  claim matching.follows_from(old matching, network)
+  claim any depths: List<Size?> { is_dead_end(depths, network, matching) }
+
   loop {
+    invariant matching.follows_from(old matching, network)
+
     found = search(network, matching)
-    if not found.can_save_bus { return matching }
+    if not found.can_save_bus { return }
     saved = save_buses(network, edit matching, found.depths)
     if saved == 0 {
       panic("the search found a way to save a bus, but no path leads there")
@@ -39,12 +61,11 @@ fn without_empty_runs(network: Network) -> Matching {
 
 // Returns how many buses it saved.
 fn save_buses(network: Network, edit matching: Matching, depths: [Size?]) -> Size {
-  proved require matching.fits(network)
-  claim matching.fits(network)
+  claim matching.follows_from(old matching, network)
 
   var pools = new_pools(network), saved: Size = 0
   for trip in idle_buses(network, matching) {
-    invariant matching.fits(network)
+    invariant matching.follows_from(old matching, network)
 
     path = find_path(network, matching, depths, edit pools, trip) else continue
     for link in path { matching.add(link) }

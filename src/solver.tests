@@ -40,3 +40,16 @@ test "a day of long paths among many places is finished" (seed: u64) {
 
   expect maximum_matching(Network.of(Timetable.of(trips), travel)).last_trips().size == buses
 }
+
+test "a bus is saved even if only the longest drive can do that" {
+  count = each(1..=20)
+  var travel = Travel {}
+  var trips: List<Trip> = [Trip { id: "first", from: "Hub", start: 0, to: "Hub", end: 10 }]
+  for place in 1..=count {
+    travel.deadheads.get_or_insert("Hub", Map())["{place}"] = place
+    start = if place == count { 10 + place } else { 10 }
+    trips.push(Trip { id: "{place}", from: "{place}", start, to: "Far", end: 99 })
+  }
+
+  expect maximum_matching(Network.of(Timetable.of(trips), travel)).next[0] == count
+}
