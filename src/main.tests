@@ -85,6 +85,19 @@ test "two stray quotes stop the run, and don't make two trips into one" with sce
   })
 }
 
+test "a letter that isn't UTF-8 is a mistake on its line, and hides no earlier one" with scenarios {
+  (header, latin1) = ("trip,from,start,to,end\n", concat(["2,Caf", [u8(0xe9)], ",7:00,A,8:00\n"]))
+  with_example(() => {
+    write_file("trips", concat([header, "1,A,6:00,B,7:00\n", latin1]))
+    stderr = "blocks: trips:3: the line isn't UTF-8 (save the file as CSV UTF-8)\n"
+    expect run_command("trips") == CommandResult { exit_code: 1, stderr }
+
+    write_file("trips", concat([header, "1,,6:00,B,7:00\n", latin1]))
+    expect run_command("trips")
+      == CommandResult { exit_code: 1, stderr: "blocks: trips:2: \"from\" is blank\n" }
+  })
+}
+
 test "a wrong command line or a file that can't be read exits with 2" with scenarios {
   with_example(() => {
     expect run_command("x")
