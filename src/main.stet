@@ -66,6 +66,9 @@ fn read_sheet(file: cli.File) -> Sheet {
     any io.read_text(path, _) returned text { path == file.path() and result == Sheet.of(text) }
   }
 
+  // Whatever the file holds is left to the readers, which say on which line a mistake is.
+  claim if fails { io.read failed _ }
+
   text = io.read_text(file.path()) catch e { fail Failure { exit_code: 2, message: e.unquoted() } }
   Sheet.of(text)
 }

@@ -103,9 +103,9 @@ test "a wrong command line or a file that can't be read exits with 2" with scena
     expect run_command("x")
       == CommandResult { exit_code: 2, stderr: "blocks: x: no such file or folder\n" }
     write_file("latin1", [u8(0xe9)])
+    expect run_command("latin1").exit_code == 1
     for arguments in [
       "",
-      "latin1",
       "trips --layovers x",
       "trips --layover -1",
       "trips --layover 71582789",
@@ -124,9 +124,7 @@ test "a damaged file is either scheduled or refused" (position: u16, byte: u8?) 
   with_example(() => {
     write_file("trips", damaged)
     outcome = run_command(everything)
-    if damaged.utf8() is none {
-      expect outcome.exit_code == 2
-    } else if outcome.exit_code != 0 {
+    if damaged.utf8() is none or outcome.exit_code != 0 {
       expect outcome.exit_code == 1
         and outcome.stdout == ""
         and outcome.stderr.starts_with("blocks: trips:")
@@ -134,6 +132,22 @@ test "a damaged file is either scheduled or refused" (position: u16, byte: u8?) 
       rows = damaged.split('\n').list().count(line => line.has(':'))
       expect outcome.stdout.contains(" for {rows.with_noun("trip")}, ")
     }
+  })
+}
+
+// No ASCII text is still UTF-8 with one of these in it.
+type StrayByte = u8 where it >= 0x80
+
+test "a stray byte anywhere in any file is reported with its line" (position: u16, stray: StrayByte)
+    with scenarios {
+  (name, contents) = each(("trips", trips), ("deadheads", deadheads), ("layovers", layovers))
+  at = Int(position) % (contents.size + 1)
+  line = contents[..at].count(byte => byte == '\n') + 1
+  with_example(() => {
+    write_file(name, concat([contents[..at], [u8(stray)], contents[at..]]))
+    outcome = run_command(everything)
+    expect outcome.exit_code == 1 and outcome.stdout == ""
+    expect outcome.stderr.starts_with("blocks: {name}:{line}: ")
   })
 }
 
