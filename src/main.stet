@@ -63,14 +63,14 @@ spec fn is_travel_from(travel: Travel, options: Options) -> Bool {
 
 fn read_sheet(file: cli.File) -> Sheet {
   claim if succeeds {
-    any io.read_text(path, _) returned text { path == file.path() and result == Sheet.of(text) }
+    any io.read(path, _) returned bytes { path == file.path() and result == Sheet.of(bytes) }
   }
 
   // Whatever the file holds is left to the readers, which say on which line a mistake is.
   claim if fails { io.read failed _ }
 
-  text = io.read_text(file.path()) catch e { fail Failure { exit_code: 2, message: e.unquoted() } }
-  Sheet.of(text)
+  bytes = io.read(file.path()) catch e { fail Failure { exit_code: 2, message: e.unquoted() } }
+  Sheet.of(bytes)
 }
 
 fn read_file<T: Owned>(file: cli.File, parse: fn(Sheet) -> T fails Mistake) -> T {

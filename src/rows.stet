@@ -6,34 +6,34 @@ import ./clock { Seconds, minutes_in, time_in }
 
 pub data Mistake { line: Size, message: Text }
 
-// A line that has something in it. `cells` is none if it isn't CSV.
-pub data Row { line: Size, cells: List<Text>? }
+// A line that has something in it. `cells` is none if it isn't UTF-8, or isn't CSV.
+pub data Row { line: Size, cells: List<Text>?, is_utf8: Bool = true }
 
 // A file's rows. One is only refused when its cells are asked for, so mistakes come in line order.
 pub data Sheet { header: Row, rows: List<Row> }
 
-pub fn Sheet.of(text: Str) -> Sheet {
+pub fn Sheet.of(bytes: [u8]) -> Sheet {
   // The header is the first line that has something in it, and the rows are the others.
-  claim are_rows_of([result.header] + result.rows, text.lines())
-    or (are_rows_of([], text.lines())
+  claim are_rows_of([result.header] + result.rows, bytes.lines())
+    or (are_rows_of([], bytes.lines())
       and result == Sheet { header: Row { line: 1, cells: [] }, rows: [] })
 
-  var rows = filled_rows(text)
+  var rows = filled_rows(bytes)
   header = if rows.is_empty() { Row { line: 1, cells: [] } } else { rows.remove(0) }
   Sheet { header, rows }
 }
 
 // There's one row for each of these lines that isn't blank, in order, with its number and its
 // cells.
-spec fn are_rows_of(rows: [Row], lines: [Str]) -> Bool {
+spec fn are_rows_of(rows: [Row], lines: [[u8]]) -> Bool {
   (every row in rows {
     1 <= row.line <= lines.size
-      and row.cells == split_cells(lines[row.line - 1])
+      and row.cells == cells_of(lines[row.line - 1])
       and not is_blank(row.cells)
   })
     and (every at in 1..rows.size { rows[at - 1].line < rows[at].line })
     and every index, line in lines {
-      is_blank(split_cells(line)) or any row in rows { row.line == index + 1 }
+      is_blank(cells_of(line)) or any row in rows { row.line == index + 1 }
     }
 }
 
@@ -43,17 +43,23 @@ spec fn is_blank(cells: List<Text>?) -> Bool {
 
 // Each line is split by itself. CSV lets a quoted cell run over several lines, but then two stray
 // quotes would swallow the rows between them, and nothing could tell that from a long note.
-fn filled_rows(text: Str) -> List<Row> {
-  claim are_rows_of(result, text.lines())
+fn filled_rows(bytes: [u8]) -> List<Row> {
+  claim are_rows_of(result, bytes.lines())
 
   var rows = List<Row>()
-  for index, line in text.lines() {
-    cells = split_cells(line)
+  for index, line in bytes.lines() {
+    cells = cells_of(line)
     if cells is some(found) and found.all(cell => cell.is_empty()) { continue }
-    rows.push(Row { line: index + 1, cells })
+    rows.push(Row { line: index + 1, cells, is_utf8: line.utf8() is not none })
   }
 
   rows
+}
+
+fn cells_of(line: [u8]) -> List<Text>? {
+  claim if line.utf8() is some(text) { result == split_cells(text) } else { result is none }
+
+  split_cells(try line.utf8())
 }
 
 // A line's cells without the spaces around them, or none if it isn't CSV.
@@ -93,7 +99,11 @@ pub fn Row.mistake(self, message: Str) -> Mistake { Mistake { line: @line, messa
 
 fn Row.checked_cells(self) -> [Text] {
   @cells else fail @mistake(
-    "the line has a stray quote or carriage return (a cell can't have a line break)"
+    if @is_utf8 {
+      "the line has a stray quote or carriage return (a cell can't have a line break)"
+    } else {
+      "the line isn't UTF-8 (save the file as CSV UTF-8)"
+    }
   )
 }
 

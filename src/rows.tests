@@ -110,3 +110,8 @@ test "every short line is split or refused as the model says" {
     }
   }
 }
+
+test "a byte order mark may stand before any kind of first line" {
+  first = each("place", `"place"`, ` "place" `, " place", "\nplace", " ,\r\nplace")
+  expect names_in("\u{feff}{first}\nHub") == ["Hub"]
+}
