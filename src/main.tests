@@ -67,6 +67,21 @@ test "a misspelled place gets a warning, and the blocks are still printed" with 
   })
 }
 
+test "two places that look the same get a warning, and stay apart" with scenarios {
+  (composed, decomposed) = ("Caf\u{e9}", "Cafe\u{301}")
+  with_example(() => {
+    write_file(
+      "trips",
+      "trip,from,start,to,end\n1,A,6:00,{composed},7:00\n2,{decomposed},8:00,A,9:00",
+    )
+    outcome = run_command("trips")
+    places = "\"{composed}\" (trip 1), \"{decomposed}\" (trip 2)"
+    expect outcome.stderr
+      == "blocks: warning: these look alike, but count as different places: {places}\n"
+    expect outcome.exit_code == 0 and outcome.stdout.contains("Minimum fleet: 2 buses")
+  })
+}
+
 test "a mistake in a file names the file and the line, and prints no blocks" with scenarios {
   with_example(() => {
     expect run_command("trips trips")
