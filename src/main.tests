@@ -82,6 +82,35 @@ test "two places that look the same get a warning, and stay apart" with scenario
   })
 }
 
+// Each of these is easily taken for the first.
+const spellings: List<Text> = [
+  "Caf\u{e9} Row",
+  "Cafe\u{301} Row",
+  "CAF\u{c9} row",
+  "Caf\u{e9}  Row",
+  "Caf\u{e9}\u{a0}Row",
+  "Caf\u{e9} Row\u{200e}",
+  "\u{200b} Caf\u{e9} Row",
+  "Ca\u{ad}f\u{e9} Row",
+]
+
+test "a place that's spelled another way in any one cell gets a warning" with scenarios {
+  (usual, other) = (each(spellings[..2]), each(spellings))
+  var names = List<Text>.filled(5, usual)
+  names[each(0..5)] = other
+  with_example(() => {
+    write_file(
+      "trips",
+      "trip,from,start,to,end\n1,A,6:00,{names[0]},7:00\n2,{names[1]},8:00,A,9:00",
+    )
+    write_file("deadheads", "from,to,minutes\n{names[2]},A,9\nA,{names[3]},9")
+    write_file("layovers", "place,minutes\n{names[4]},9")
+    outcome = run_command(everything)
+    expect outcome.exit_code == 0
+    expect outcome.stderr.starts_with("blocks: warning: ") == (other != usual)
+  })
+}
+
 test "a mistake in a file names the file and the line, and prints no blocks" with scenarios {
   with_example(() => {
     expect run_command("trips trips")
