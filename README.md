@@ -45,7 +45,8 @@ columns may be in any order, and others are ignored.
 - A layover belongs to the place where a trip ends, and comes on top of any deadhead. Places that
   aren't listed get `--layover MINUTES`, or 0.
 - Names have to match exactly. You get a warning about any place that has a deadhead or a layover,
-  but no trip.
+  but no trip, and about trips' places that differ only in case, spacing, invisible characters or
+  how an accent is stored.
 
 The fleet is the minimum, but the empty running may not be. If the smallest fleet needs no empty
 runs, it gets none.

@@ -10,7 +10,7 @@ import ./input { TripList }
 import ./layouts { are_deadheads_of, are_layovers_of, are_trips_of }
 import ./report { report }
 import ./rows { Mistake, Sheet }
-import ./timetable { Timetable, Travel, Trip }
+import ./timetable { Spelling, Timetable, Travel, Trip }
 import ./workday { workday }
 
 // Chains one service day's trips into the fewest vehicle blocks. Each TRIPS file is CSV with the
@@ -112,6 +112,14 @@ fn warn_of_unknown(places: [Text]) {
   Log.line("blocks: warning: no trip starts or ends at {system.unquoted_line(names)}")
 }
 
+// This is only a warning too, since they may really be different places.
+fn warn_of_lookalikes(spellings: [Spelling]) {
+  names = spellings.map(spelling => "\"{spelling.place}\" (trip {spelling.trip})").join(", ")
+  Log.line(
+    "blocks: warning: these look alike, but count as different places: {system.unquoted_line(names)}"
+  )
+}
+
 fn run(options: Options) {
   // The blocks are built from what the files hold.
   claim before build_blocks(timetable, travel) {
@@ -141,6 +149,7 @@ fn run(options: Options) {
   timetable = read_timetable(options.trips)
   travel = read_travel(options)
   warn_of_unknown(travel.unknown_places(timetable))
+  for spellings in timetable.lookalike_places() { warn_of_lookalikes(spellings) }
   workdays = build_blocks(timetable, travel).map(block => workday(timetable, travel, block))
   io.with_stdout(add => add(report(workdays))) catch e {
     fail Failure { exit_code: 3, message: "the output is incomplete: {e.unquoted()}" }

@@ -1,4 +1,5 @@
 // One service day's trips, and the times that a bus needs between them.
+import unicode
 import ./clock { Seconds }
 
 // Every trip takes time, so no chain of trips can lead back to its first.
@@ -16,6 +17,34 @@ pub fn Timetable.of(take trips: List<Trip>) -> Timetable {
 
   trips.sort_by_int(trip => trip.start)
   Timetable { trips }
+}
+
+// A way of writing a place, and the id of the earliest trip that uses it.
+pub data Spelling { place: Text, trip: Text }
+
+// The groups of places that a reader would take for one. No bus can connect them without a
+// deadhead, and the report wouldn't show why.
+pub fn Timetable.lookalike_places(self) -> List<List<Spelling>> {
+  var seen = Set<Text>(), spellings = List<Spelling>()
+  for trip in @trips {
+    for place in [trip.from[..], trip.to[..]] {
+      if seen.has(place) { continue }
+      seen.add(place)
+      spellings.push(Spelling { place, trip: trip.id })
+    }
+  }
+
+  spellings.group_by(spelling => look_of(spelling.place)).values().filter(group => group.size > 1)
+}
+
+// A name without its case, its spacing, its invisible characters or the way its accents are stored.
+fn look_of(name: Str) -> Text {
+  var visible = ""
+  for char in name.chars {
+    if not unicode.is_default_ignorable(char) { visible.push_char(char) }
+  }
+
+  unicode.name_key(unicode.words(visible).join(" "))
 }
 
 pub data Travel {

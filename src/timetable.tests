@@ -29,3 +29,15 @@ test "a place that no trip uses is unknown, wherever it's named" {
   travel.deadheads["C"] = Map.of_pairs([("A", 60)])
   expect travel.unknown_places(Timetable.of([trip_at("1", 0)])) == ["C", "D", "b"]
 }
+
+test "places look alike only if no letter, accent or digit tells them apart" {
+  places: List<Text> = ["Bay 1", "Bay 2", "Cafe", "Caf\u{e9}", "bay 1", "Bay 1", "BAY 1"]
+  trips = List.filled_by(places.size, at => Trip { ..trip_at("{at}", at), to: places[at] })
+  expect Timetable.of(trips).lookalike_places() == [
+    [
+      Spelling { place: "Bay 1", trip: "0" },
+      Spelling { place: "bay 1", trip: "4" },
+      Spelling { place: "BAY 1", trip: "6" },
+    ],
+  ]
+}
