@@ -83,6 +83,11 @@ fn read_file<T: Owned>(file: cli.File, parse: fn(Sheet) -> T fails Mistake) -> T
 fn read_timetable(files: [cli.File]) -> Timetable {
   claim if succeeds { are_trips_from(result.trips, files) }
 
+  // No trip is listed twice, even in different files.
+  claim if succeeds {
+    every trip in result.trips { result.trips.count(other => other.id == trip.id) == 1 }
+  }
+
   var list = TripList.new()
   spec var groups = List<List<Trip>>()
   for at, file in files {
@@ -146,6 +151,15 @@ fn run(options: Options) {
       and input.read_layovers never failed
   }
 
+  // Nothing else stops a run, unless the output can't be written.
+  claim if fails {
+    read_sheet failed _
+      or TripList.read failed _
+      or input.read_deadheads failed _
+      or input.read_layovers failed _
+      or io.with_stdout failed _
+  }
+
   timetable = read_timetable(options.trips)
   travel = read_travel(options)
   warn_of_unknown(travel.unknown_places(timetable))
@@ -157,13 +171,18 @@ fn run(options: Options) {
 }
 
 fn main() -> u8 {
-  // A valid command line is run as it was given, and a run that stopped never exits with 0.
+  // A valid command line is run as it was given, and exits with 0 unless the run stopped.
+  claim cli.read called
   claim after cli.read(_, _, _, _, _) returned _ { run called }
   claim before run(used) {
     any cli.read<Options>(_, _, _, _, _) returned given { identical(used, given) }
   }
 
   claim if run failed _ { result != 0 }
+  claim if run returned _ { result == 0 }
+
+  // Apart from the help, only the run prints.
+  claim never uses Stdout except [run, cli.read, cli.report]
 
   // A second --deadheads would otherwise replace the first without a word.
   options = cli.read<Options>("blocks", reject_repeats: true) catch e { return cli.report(e) }
