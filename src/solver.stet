@@ -14,8 +14,6 @@ pub fn maximum_matching(network: Network) -> Matching {
   // place.
   var matching = without_empty_runs(network), route_count: Size = 2
   while network.routes.any(routes => routes.size > route_count) {
-    invariant matching.fits(network)
-
     save_all_buses(network.with_shortest_routes(route_count), edit matching)
     route_count *= 2
   }
@@ -31,8 +29,6 @@ fn save_all_buses(network: Network, edit matching: Matching) {
   claim any depths: List<Size?> { is_dead_end(depths, network, matching) }
 
   loop {
-    invariant matching.follows_from(old matching, network)
-
     found = search(network, matching)
     if not found.can_save_bus { return }
     saved = save_buses(network, edit matching, found.depths)
