@@ -52,7 +52,7 @@ The fleet is the minimum, but the empty running may not be. If the smallest flee
 runs, it gets none.
 
 The exit code is 1 for a mistake in a file, 2 for a wrong command line or a file that can't be read,
-and 3 if the output couldn't be written.
+and 3 if the output couldn't be written. A closed pipe, as with `| head`, gives 141.
 
 With a deadhead for every pair of places, a day of 20,000 trips among 200 places takes about a
 second. One of 100,000 trips takes 3 to 10 seconds, or up to half a minute among 1,000 places.
@@ -69,9 +69,9 @@ The proofs are about runs that finish, and they trust Stet's compiler and librar
   others.
 - Times and minutes are read as they're written, so 25:10 can't be read as 01:10.
 - The reader accepts a file exactly if its header has each needed column once and every row is
-  valid: it has the header's number of cells, its names, times and minutes can be read, a trip ends
-  after it starts, and nothing is listed twice. Otherwise it gives the line of the first mistake, no
-  blocks are printed, and the exit code isn't 0.
+  valid: it's UTF-8, it has the header's number of cells, its names, times and minutes can be read,
+  a trip ends after it starts, and nothing is listed twice. Otherwise it gives the line of the first
+  mistake, no blocks are printed, and the exit code isn't 0.
 
 Splitting a line into cells is proved if the line is strict CSV (RFC 4180). Allowing spaces around a
 quoted cell, and refusing a line that has a stray quote, are only tested.
@@ -94,13 +94,14 @@ quoted cell, and refusing a line that has a stray quote, are only tested.
   Lining them up is left to a library, and is only tested.
 
 src/main.stet proves that the command joins these up: it builds the blocks from the files that its
-options name, and prints their report.
+options name, prints their report and nothing else, and exits with 0. It only gives up on a wrong
+command line, a file that can't be read or has a mistake, or output that can't be written.
 
 **Only tested:** reading the command line; the text of a message, including the file and line that
-it shows, and which exit code goes with it; the report's names, lengths and totals; the warning;
-avoiding needless empty runs; and that a run finishes without crashing. The tests compare fleets
-with an exhaustive search and with a textbook matching, compare whole reports with a model's on
-generated files, and run 100,000 trips whose minimum is known.
+it shows, and which exit code goes with it; the report's trip ids, places, labels, lengths and
+totals; the warnings; avoiding needless empty runs; speed; and that a run finishes without crashing.
+The tests compare fleets with an exhaustive search and with a textbook matching, compare whole
+reports with a model's on generated files, and run 100,000 trips whose minimum is known.
 
 **Checked as it runs:** each round of matching saves a bus. If one didn't, the program would stop
 with an error and print no blocks.
