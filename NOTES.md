@@ -2,23 +2,7 @@
 
 ## Open questions about the spec
 
-- **Whose layover applies when a bus drives empty between two trips?** The spec doesn't say. We take
-  the layover of the place where the earlier trip ends, once, before the empty run. So a bus may
-  drive empty to a place that has a layover of 15 minutes, and leave at once.
-- **Can a trip take no time?** We refuse one. Two such trips could each follow the other, and
-  matching only finds the minimum when no trips can form a loop.
-- **May a bus chain two deadheads, from A to B to C, if A to C has no time?** We say no, since the
-  spec says that a missing time means no connection. Nor does A to B give a time for B to A.
-- **May a quoted cell have a line break, as CSV allows?** We refuse one, even in a column that we
-  ignore. A note of two lines looks just like two stray quotes that have swallowed a trip (rule 6).
-- **Are two spellings of a name one place?** We say no, and warn if they look alike. A plain typo in
-  a trip, such as "Airprot", gets no warning, and can cost a bus or lose that place's layover.
-- **Should a file have to end with a line break?** We don't ask for one, as many editors leave it
-  out. So a file that was cut short can pass, with a last deadhead of 20 minutes read as 2.
-- **Is a trip from 0:10 to 0:40 early or late?** We take it as written, at the start of the day,
-  with no warning. If 24:10 was meant, the fleet can be wrong.
-- **Should the empty running be the least possible?** The spec leaves it to us. We try short drives
-  first, but another schedule with as few buses may drive less.
+None.
 
 ## Rules that must always hold
 
@@ -28,9 +12,21 @@
 4. There's no way to run my timetable with fewer buses.
 5. 25:10 is late in the day. It's never read, compared or printed as 01:10.
 6. A mistake in my files stops the run and says where it is. No trip is skipped or guessed at.
+7. I'm warned of every place that nothing leads to or from, as README.md defines that, and this
+   warning names no other.
+8. A warning never changes the blocks, the report or the exit code.
 
 ## Other rules
 
+- The layover is that of the place where the earlier trip ends, taken once, before any empty run.
+- A trip that takes no time is refused. So is a cell with a line break, even in an ignored column.
+- Deadheads are one-way, and aren't chained.
+- Names have to match exactly.
+- A file needn't end with a line break.
+- 0:10 is early in the day, with no warning.
+- Today's command needn't find the least empty running.
+- Of trips that start together, the one listed first is in the earliest file on the command line,
+  and then on the earliest line.
 - A connection that fits to the second is allowed.
 - A trip's id, a deadhead's pair of places and a layover's place may each be listed only once, even
   with the same values. Trip ids are shared by all the trip files. An option may be given only once.
