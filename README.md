@@ -48,6 +48,27 @@ columns may be in any order, and others are ignored.
   but no trip, and about trips' places that differ only in case, spacing, invisible characters or
   how an accent is stored.
 
+After those warnings, on standard error, comes one for each place that nothing leads to or from,
+since it may be a typo that costs a bus:
+
+    blocks: warning: no trip or deadhead leads to "Airprot" (trip 102)
+    blocks: warning: no trip or deadhead leads from "Centrl" (trip 102)
+
+- Nothing leads to a place if trips start there, but none ends there and no deadhead goes there from
+  another place. Nothing leads from a place if trips end there, but none starts there and no
+  deadhead goes from there to another place.
+- A deadhead with blank minutes doesn't count. One of 0 minutes does, and so does one whose other
+  place has no trips. Layovers and times of day don't matter. All the trip files count together, and
+  the rule applies without `--deadheads` too.
+- A line names the place's earliest trip, or of those that tie, the one listed first. The lines come
+  in that order of their trips, with a trip's start before its end.
+
+A warning never changes the blocks, the report or the exit code. Some mistakes aren't caught:
+
+- A typo that both starts and ends trips escapes this warning.
+- A file that was cut short can pass for a whole one, with a last deadhead of 20 minutes read as 2.
+- A trip after midnight has to be written as 24:10, not 0:10, which is taken as early in the day.
+
 The fleet is the minimum, but the empty running may not be. If the smallest fleet needs no empty
 runs, it gets none.
 

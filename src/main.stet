@@ -6,6 +6,7 @@ import io
 import system
 import ./blocks { build_blocks }
 import ./clock
+import ./dead_ends { DeadEnd, dead_ends }
 import ./input { TripList }
 import ./layouts { are_deadheads_of, are_layovers_of, are_trips_of }
 import ./report { report }
@@ -125,6 +126,15 @@ fn warn_of_lookalikes(spellings: [Spelling]) {
   )
 }
 
+// And so is this, since a bus's day may really begin or end at such a place.
+fn warn_of_dead_ends(timetable: Timetable, found: [DeadEnd]) {
+  for dead_end in found {
+    (trip, side) = (timetable.trips[dead_end.trip], dead_end.side)
+    place = "{side.direction} \"{side.place_of(trip)}\" (trip {trip.id})"
+    Log.line("blocks: warning: no trip or deadhead leads {system.unquoted_line(place)}")
+  }
+}
+
 fn run(options: Options) {
   // The blocks are built from what the files hold.
   claim before build_blocks(timetable, travel) {
@@ -164,6 +174,7 @@ fn run(options: Options) {
   travel = read_travel(options)
   warn_of_unknown(travel.unknown_places(timetable))
   for spellings in timetable.lookalike_places() { warn_of_lookalikes(spellings) }
+  warn_of_dead_ends(timetable, dead_ends(timetable, travel))
   workdays = build_blocks(timetable, travel).map(block => workday(timetable, travel, block))
   io.with_stdout(add => add(report(workdays))) catch e {
     fail Failure { exit_code: 3, message: "the output is incomplete: {e.unquoted()}" }

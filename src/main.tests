@@ -76,8 +76,13 @@ test "two places that look the same get a warning, and stay apart" with scenario
     )
     outcome = run_command("trips")
     places = "\"{composed}\" (trip 1), \"{decomposed}\" (trip 2)"
-    expect outcome.stderr
-      == "blocks: warning: these look alike, but count as different places: {places}\n"
+    stderr = """
+      blocks: warning: these look alike, but count as different places: {places}
+      blocks: warning: no trip or deadhead leads from "{composed}" (trip 1)
+      blocks: warning: no trip or deadhead leads to "{decomposed}" (trip 2)
+
+      """
+    expect outcome.stderr == stderr
     expect outcome.exit_code == 0 and outcome.stdout.contains("Minimum fleet: 2 buses")
   })
 }
@@ -97,7 +102,17 @@ const spellings: List<Text> = [
 test "a place that's spelled another way in any one cell gets a warning" with scenarios {
   (usual, other) = (each(spellings[..2]), each(spellings))
   var names = List<Text>.filled(5, usual)
-  names[each(0..5)] = other
+  cell = each(0..5)
+  names[cell] = other
+
+  // In a trip it also makes a dead end, whose warning mustn't pass for the one about the spelling.
+  shown = other.replace("\u{200e}", `\xe2\x80\x8e`)
+  dead_end = match cell {
+    0 if other != usual => "blocks: warning: no trip or deadhead leads from \"{shown}\" (trip 1)\n"
+    1 if other != usual => "blocks: warning: no trip or deadhead leads to \"{shown}\" (trip 2)\n"
+    else => ""
+  }
+
   with_example(() => {
     write_file(
       "trips",
@@ -107,7 +122,206 @@ test "a place that's spelled another way in any one cell gets a warning" with sc
     write_file("layovers", "place,minutes\n{names[4]},9")
     outcome = run_command(everything)
     expect outcome.exit_code == 0
-    expect outcome.stderr.starts_with("blocks: warning: ") == (other != usual)
+    expect outcome.stderr.ends_with(dead_end)
+    warnings = outcome.stderr.trim_suffix(dead_end)
+    expect not warnings.contains("no trip or deadhead leads")
+    expect warnings.starts_with("blocks: warning: ") == (other != usual)
+  })
+}
+
+test "a mistyped start gets a warning that nothing leads to it" with scenarios {
+  stdout = """
+    Block 1: 05:00 to 06:40, 2 trips, 0 min empty
+      05:00  05:40  40 min  trip 100  Airport -> Central
+      05:40  05:45   5 min  layover   at Central
+      05:45  06:00  15 min  wait      at Central
+      06:00  06:40  40 min  trip 101  Central -> Airport
+
+    Block 2: 06:20 to 08:10, 2 trips, 20 min empty
+      06:20  07:00  40 min  trip 201   Harbor -> College
+      07:00  07:05   5 min  layover    at College
+      07:05  07:25  20 min  empty run  College -> Harbor
+      07:25  07:30   5 min  wait       at Harbor
+      07:30  08:10  40 min  trip 202   Harbor -> College
+
+    Block 3: 06:50 to 07:30, 1 trip, 0 min empty
+      06:50  07:30  40 min  trip 102  Airprot -> Central
+
+    Minimum fleet: 3 buses for 5 trips, 20 min empty
+
+    """
+  stderr = "blocks: warning: no trip or deadhead leads to \"Airprot\" (trip 102)\n"
+  with_example(() => {
+    rows = """
+      trip,from,start,to,end
+      100,Airport,5:00,Central,5:40
+      101,Central,6:00,Airport,6:40
+      102,Airprot,6:50,Central,7:30
+      201,Harbor,6:20,College,7:00
+      202,Harbor,7:30,College,8:10
+
+      """
+    write_file("trips", rows)
+    write_file("deadheads", "from,to,minutes\nCollege,Harbor,20\nCentral,Harbor,15\n")
+    write_file("layovers", "place,minutes\nAirport,10\n")
+    expect run_command(everything) == CommandResult { stdout, stderr }
+  })
+}
+
+test "a mistyped end gets a warning, even without --deadheads" with scenarios {
+  stdout = """
+    Block 1: 06:00 to 07:30, 2 trips, 0 min empty
+      06:00  06:40  40 min  trip 101  Central -> Airport
+      06:40  06:50  10 min  wait      at Airport
+      06:50  07:30  40 min  trip 102  Airport -> Centrl
+
+    Block 2: 07:40 to 08:20, 1 trip, 0 min empty
+      07:40  08:20  40 min  trip 103  Central -> Central
+
+    Minimum fleet: 2 buses for 3 trips, 0 min empty
+
+    """
+  stderr = "blocks: warning: no trip or deadhead leads from \"Centrl\" (trip 102)\n"
+  with_example(() => {
+    rows = """
+      trip,from,start,to,end
+      101,Central,6:00,Airport,6:40
+      102,Airport,6:50,Centrl,7:30
+      103,Central,7:40,Central,8:20
+
+      """
+    write_file("trips", rows)
+    expect run_command("trips") == CommandResult { stdout, stderr }
+  })
+}
+
+test "a blank deadhead, a turning loop and a layover don't lead to a place" with scenarios {
+  stdout = """
+    Block 1: 07:00 to 09:00, 2 trips, 0 min empty
+      07:00  07:30  30 min  trip early  School -> A
+      07:30  08:00  30 min  wait        at A
+      08:00  09:00  60 min  trip loop   A -> A
+
+    Block 2: 25:10 to 25:40, 1 trip, 0 min empty
+      25:10  25:40  30 min  trip late  School -> A
+
+    Minimum fleet: 2 buses for 3 trips, 0 min empty
+
+    """
+  stderr = "blocks: warning: no trip or deadhead leads to \"School\" (trip early)\n"
+  with_example(() => {
+    rows = """
+      trip,from,start,to,end
+      late,School,25:10,A,25:40
+      early,School,7:00,A,7:30
+      loop,A,8:00,A,9:00
+
+      """
+    write_file("trips", rows)
+    write_file("deadheads", "from,to,minutes\nA,School,\nSchool,School,2\nSchool,A,10\n")
+    write_file("layovers", "place,minutes\nSchool,5\n")
+    expect run_command("trips --deadheads deadheads --layovers layovers")
+      == CommandResult { stdout, stderr }
+  })
+}
+
+test "a deadhead to a place doesn't lead from it" with scenarios {
+  stdout = """
+    Block 1: 06:00 to 07:00, 2 trips, 0 min empty
+      06:00  06:30  30 min  trip 1  A -> A
+      06:30  07:00  30 min  trip 2  A -> B
+
+    Minimum fleet: 1 bus for 2 trips, 0 min empty
+
+    """
+  stderr = "blocks: warning: no trip or deadhead leads from \"B\" (trip 2)\n"
+  with_example(() => {
+    write_file("trips", "trip,from,start,to,end\n1,A,6:00,A,6:30\n2,A,6:30,B,7:00\n")
+    write_file("deadheads", "from,to,minutes\nA,B,10\n")
+    expect run_command("trips --deadheads deadheads") == CommandResult { stdout, stderr }
+  })
+}
+
+test "each dead end gets one line, in the order of their earliest trips" with scenarios {
+  stdout = """
+    Block 1: 06:00 to 06:40, 1 trip, 0 min empty
+      06:00  06:40  40 min  trip 2  Z -> M
+
+    Block 2: 06:00 to 06:30, 1 trip, 0 min empty
+      06:00  06:30  30 min  trip 1  Z -> M
+
+    Block 3: 09:00 to 09:30, 1 trip, 0 min empty
+      09:00  09:30  30 min  trip 3  B -> M
+
+    Minimum fleet: 3 buses for 3 trips, 0 min empty
+
+    """
+  stderr = """
+    blocks: warning: no trip or deadhead leads to "Z" (trip 2)
+    blocks: warning: no trip or deadhead leads from "M" (trip 2)
+    blocks: warning: no trip or deadhead leads to "B" (trip 3)
+
+    """
+  with_example(() => {
+    write_file(
+      "trips",
+      "trip,from,start,to,end\n3,B,9:00,M,9:30\n2,Z,6:00,M,6:40\n1,Z,6:00,M,6:30\n",
+    )
+    expect run_command("trips") == CommandResult { stdout, stderr }
+  })
+}
+
+test "a trip in another file leads to a place, even if it comes too late" with scenarios {
+  stdout = """
+    Block 1: 06:00 to 07:00, 1 trip, 0 min empty
+      06:00  07:00  60 min  trip 1  A -> B
+
+    Block 2: 06:10 to 07:10, 1 trip, 0 min empty
+      06:10  07:10  60 min  trip 2  B -> A
+
+    Minimum fleet: 2 buses for 2 trips, 0 min empty
+
+    """
+  with_example(() => {
+    write_file("out", "trip,from,start,to,end\n1,A,6:00,B,7:00\n")
+    write_file("back", "trip,from,start,to,end\n2,B,6:10,A,7:10\n")
+    expect run_command("out back") == CommandResult { stdout }
+  })
+}
+
+test "a deadhead of 0 minutes leads from one place and to another" with scenarios {
+  stdout = """
+    Block 1: 06:00 to 07:30, 2 trips, 0 min empty
+      06:00  06:30  30 min  trip 1     A -> B
+      06:30  06:30   0 min  empty run  B -> A
+      06:30  07:00  30 min  wait       at A
+      07:00  07:30  30 min  trip 2     A -> B
+
+    Minimum fleet: 1 bus for 2 trips, 0 min empty
+
+    """
+  with_example(() => {
+    write_file("trips", "trip,from,start,to,end\n1,A,6:00,B,6:30\n2,A,7:00,B,7:30\n")
+    write_file("deadheads", "from,to,minutes\nB,A,0\n")
+    expect run_command("trips --deadheads deadheads") == CommandResult { stdout }
+  })
+}
+
+test "a dead end comes after the other warnings, and its names are shown as theirs are"
+    with scenarios {
+  long = "x".repeat(2000)
+  (cell, shown) = ("\u{1b}\"\"{long}", "\\x1b\"{long}\" (trip N\\x1b 1)")
+  stderr = """
+    blocks: warning: no trip starts or ends at "Airport"
+    blocks: warning: these look alike, but count as different places: "A{shown}, "a{shown}
+    blocks: warning: no trip or deadhead leads to "A{shown}
+    blocks: warning: no trip or deadhead leads from "a{shown}
+
+    """
+  with_example(() => {
+    write_file("trips", "trip,from,start,to,end\nN\u{1b} 1,\"A{cell}\",6:00,\"a{cell}\",7:00\n")
+    outcome = run_command("trips --layovers layovers")
+    expect outcome.exit_code == 0 and outcome.stderr == stderr
   })
 }
 
