@@ -443,18 +443,20 @@ fn Style.write(self, table: [List<Text>]) -> Text {
 // The sample days go in whole minutes.
 fn written_time(time: Int) -> Text { "{time / 3600}:{(time / 60 % 60).zero_pad(2)}" }
 
+// The trips of the files "one" and "two", which list the latest first.
+fn trip_files(day: Day) -> List<List<Trip>> {
+  var files = List.filled(2, List<Trip>())
+  for at, trip in day.timetable().trips.reversed() { files[at % 2].push(trip) }
+  files
+}
+
+fn trip_row(trip: Trip) -> List<Text> {
+  [trip.id, trip.from, written_time(trip.start), trip.to, written_time(trip.end)]
+}
+
 fn write_day(day: Day, style: Style) {
-  header: List<Text> = ["Trip", "From", "Start", "To", "End"]
-  var files = List.filled(2, List<List<Text>>.filled(1, header))
-  for at, trip in day.timetable().trips.reversed() {
-    files[at % 2].push([
-      trip.id,
-      trip.from,
-      written_time(trip.start),
-      trip.to,
-      written_time(trip.end),
-    ])
-  }
+  header: List<List<Text>> = [["Trip", "From", "Start", "To", "End"]]
+  files = trip_files(day).map(file => header + file.map(trip_row))
 
   var drives: List<List<Text>> = [["from", "to", "minutes"]]
   var pauses: List<List<Text>> = [["place", "minutes"]]
@@ -544,5 +546,34 @@ test "any day's files give the report that the model expects" (rules: Day, seed:
 
     buses = day.fleet_by_trying_all().with_noun("bus", "buses")
     expect printed == expected + ["Minimum fleet: {buses} for 8 trips, {total_empty} min empty"]
+  })
+}
+
+// These days have few trips, since most places in a busier one both start and end some.
+test "any day's files give the dead ends that the model expects" (
+  rules: Day,
+  seed: u64,
+  style: Style,
+) with scenarios {
+  day = rules.with_random_trips(seed, each(1..=4))
+  files = trip_files(day)
+  without_drives = Day { ..day, deadheads: [[none; 3]; 3] }
+  scenarios.run(main, autostart: false, () => {
+    write_day(day, style)
+    expect run_command("two one").stderr == without_drives.dead_end_warnings(files[1] + files[0])
+
+    unused = model.Place.all.filter(
+      place => day.trips.all(trip => trip.from != place and trip.to != place)
+    )
+    names = unused.map(place => "\"{place.name}\"").join(", ")
+    unknown = if unused.is_empty() {
+      ""
+    } else {
+      "blocks: warning: no trip starts or ends at {names}\n"
+    }
+
+    write_file("layovers", "place,minutes\na,5\nb,5\nc,5\n")
+    expect run_command("one two --deadheads deadheads --layovers layovers").stderr
+      == unknown + day.dead_end_warnings(files[0] + files[1])
   })
 }

@@ -133,3 +133,26 @@ fn Day.fewest_buses(self, trips: [Trip], last_trips: List<Trip>) -> Int {
 
   fewest
 }
+
+// The warnings of places that nothing leads to or from, for trips in the order they were listed.
+pub fn Day.dead_end_warnings(self, listed: [Trip]) -> Text {
+  var warnings = List<((Int, Int, Int), Text)>()
+  for place in Place.all {
+    (here, others) = (Int(place), Place.all.filter(other => other != place))
+    is_start = listed.any(trip => trip.from == place.name)
+    is_end = listed.any(trip => trip.to == place.name)
+    has_drive_in = others.any(other => @deadheads[Int(other)][here] is not none)
+    has_drive_out = others.any(other => @deadheads[here][Int(other)] is not none)
+    if is_start == is_end or (is_start and has_drive_in) or (is_end and has_drive_out) { continue }
+
+    its_trips = listed.filter(trip => trip.from == place.name or trip.to == place.name)
+    start = its_trips.map(trip => trip.start).sorted()[0]
+    first = its_trips.filter(trip => trip.start == start)[0]
+    position = listed.find(first) else panic("it's one of those listed")
+    (direction, rank) = if is_start { ("to", 0) } else { ("from", 1) }
+    line = "no trip or deadhead leads {direction} \"{place.name}\" (trip {first.id})"
+    warnings.push(((start, position, rank), "blocks: warning: {line}\n"))
+  }
+
+  warnings.sorted().map(warning => warning.1).join("")
+}

@@ -16,3 +16,14 @@ if [ -w /dev/full ]; then
   [ "$code" = 3 ]
   grep -qF 'the output is incomplete' err
 fi
+
+# A warning changes neither the report nor the exit code, even if it can't be written.
+printf 'trip,from,start,to,end\n1,A,6:00,B,7:00\n' > trips.csv
+"$PROGRAM" trips.csv > expected 2> err
+grep -qxF 'blocks: warning: no trip or deadhead leads to "A" (trip 1)' err
+"$PROGRAM" trips.csv > out 2>&-
+cmp expected out
+if [ -w /dev/full ]; then
+  "$PROGRAM" trips.csv > out 2> /dev/full
+  cmp expected out
+fi
