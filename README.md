@@ -114,15 +114,25 @@ quoted cell, and refusing a line that has a stray quote, are only tested.
   workday's own times, so 25:10 can't be written as 01:10. That proof stops at the table's cells.
   Lining them up is left to a library, and is only tested.
 
-src/main.stet proves that the command joins these up: it builds the blocks from the files that its
-options name, prints their report and nothing else, and exits with 0. It only gives up on a wrong
-command line, a file that can't be read or has a mistake, or output that can't be written.
+**Proved about places that nothing leads to or from** (src/dead_ends.stet against src/rules.stet):
+
+- Every such place is found, once, and no other. Each has a trip that starts no later than any of its
+  others, and they're in the order of those trips, with a trip's start before its end.
+- No bus could run another trip before one that starts at such a place, or after one that ends there.
+- The command logs as many lines for them as there are places (src/main.stet). What each line says is
+  only tested, and so is that trips that start together stay in the order listed.
+
+src/main.stet proves that the command joins these up: whatever it warns of, it builds the blocks
+from the files that its options name, prints their report and nothing else on standard output, and
+exits with 0. It only gives up on a wrong command line, a file that can't be read or has a mistake,
+or output that can't be written.
 
 **Only tested:** reading the command line; the text of a message, including the file and line that
 it shows, and which exit code goes with it; the report's trip ids, places, labels, lengths and
-totals; the warnings; avoiding needless empty runs; speed; and that a run finishes without crashing.
-The tests compare fleets with an exhaustive search and with a textbook matching, compare whole
-reports with a model's on generated files, and run 100,000 trips whose minimum is known.
+totals; the other two warnings; carrying on when a warning can't be written; avoiding needless empty
+runs; speed; and that a run finishes without crashing. The tests compare fleets with an exhaustive
+search and with a textbook matching, compare whole reports and warnings with a model's on generated
+files, and run 100,000 trips whose minimum is known.
 
 **Checked as it runs:** each round of matching saves a bus. If one didn't, the program would stop
 with an error and print no blocks.

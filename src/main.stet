@@ -128,6 +128,8 @@ fn warn_of_lookalikes(spellings: [Spelling]) {
 
 // And so is this, since a bus's day may really begin or end at such a place.
 fn warn_of_dead_ends(timetable: Timetable, found: [DeadEnd]) {
+  claim Log.line.calls.size == found.size
+
   for dead_end in found {
     (trip, side) = (timetable.trips[dead_end.trip], dead_end.side)
     place = "{side.direction} \"{side.place_of(trip)}\" (trip {trip.id})"
@@ -149,6 +151,14 @@ fn run(options: Options) {
           and workdays.size == blocks.size
           and every at, block in blocks { workdays[at] == workday(timetable, travel, block) }
       }
+    }
+  }
+
+  // The dead ends that get a warning are those of the same files, and no others.
+  claim warn_of_dead_ends.calls.size <= 1
+  claim before build_blocks(timetable, travel) {
+    any warn_of_dead_ends(named, found) returned _ {
+      identical(named, timetable) and found == dead_ends(timetable, travel)
     }
   }
 

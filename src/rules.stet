@@ -40,3 +40,15 @@ pub spec fn can_run(block: [Size], trips: [Trip], travel: Travel) -> Bool {
   (every trip in block { trip < trips.size })
     and every at in 1..block.size { can_follow(travel, trips[block[at - 1]], trips[block[at]]) }
 }
+
+// A trip ends at this place, or a deadhead goes there from another.
+pub spec fn leads_to(trips: [Trip], travel: Travel, place: Text) -> Bool {
+  (any trip in trips { trip.to == place })
+    or any from, times in travel.deadheads { from != place and times.has(place) }
+}
+
+// A trip starts at this place, or a deadhead goes from there to another.
+pub spec fn leads_from(trips: [Trip], travel: Travel, place: Text) -> Bool {
+  (any trip in trips { trip.from == place })
+    or (travel.deadheads.get(place) is some(times) and any to, _ in times { to != place })
+}
