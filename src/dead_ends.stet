@@ -55,13 +55,14 @@ pub fn dead_ends(timetable: Timetable, travel: Travel) -> List<DeadEnd> {
     every i in 0..j { comes_before(result[i], result[j]) }
   }
 
-  // There's no false alarm: no bus could run another trip before such a start, or after such an
-  // end.
-  claim every dead_end in result {
-    every other in trips {
-      match dead_end.side {
-        :start => not can_follow(travel, other, trips[dead_end.trip])
-        :end => not can_follow(travel, trips[dead_end.trip], other)
+  // There's no false alarm: no connection that a bus could make leads to or from such a place.
+  claim every earlier in trips {
+    every later in trips {
+      if can_follow(travel, earlier, later) {
+        every one in result {
+          place = one.side.place_of(trips[one.trip])
+          earlier.to != place and later.from != place
+        }
       }
     }
   }
