@@ -118,7 +118,7 @@ quoted cell, and refusing a line that has a stray quote, are only tested.
 
 - Every such place is found, once, and no other. Each has a trip that starts no later than any of its
   others, and they're in the order of those trips, with a trip's start before its end.
-- No bus could run another trip before one that starts at such a place, or after one that ends there.
+- No connection that a bus could make between two trips begins or ends at such a place.
 - The command logs as many lines for them as there are places (src/main.stet). What each line says is
   only tested, and so is that trips that start together stay in the order listed.
 
