@@ -9,33 +9,49 @@ None.
 1. Every trip is in exactly one block.
 2. No bus is given a trip that it can't make: there's time for both the layover and the deadhead.
 3. No bus is sent between two different places that I gave no travel time for.
-4. There's no way to run my timetable with fewer buses.
+4. There's no way to run my timetable with fewer buses, counting connections through the depot, and
+   `--park-after` never changes the number.
 5. 25:10 is late in the day. It's never read, compared or printed as 01:10.
 6. A mistake in my files stops the run and says where it is. No trip is skipped or guessed at.
 7. I'm warned of every place that nothing leads to or from, as README.md defines that, and this
    warning names no other.
 8. A warning never changes the blocks, the report or the exit code.
+9. With a depot, every bus starts and ends its day there, and has time for every layover and drive,
+   each of which I gave.
+10. With a depot, no schedule with that many buses drives empty for less time.
 
 ## Other rules
 
-- The layover is that of the place where the earlier trip ends, taken once, before any empty run.
+- The layover is that of the place where the earlier trip ends, taken once, before any empty run
+  or pull-in. A block's last trip has none, and the depot adds none of its own.
 - A trip that takes no time is refused. So is a cell with a line break, even in an ignored column.
-- Deadheads are one-way, and aren't chained.
-- Names have to match exactly.
+- Deadheads are one-way, and aren't chained, except for a pull-in and a pull-out through the depot.
+- Names have to match exactly, and so does the one after `--depot`.
 - A file needn't end with a line break.
 - 0:10 is early in the day, with no warning.
-- Today's command needn't find the least empty running.
+- Without a depot, the command needn't find the least empty running.
 - Of trips that start together, the one listed first is in the earliest file on the command line,
   and then on the earliest line.
 - A connection that fits to the second is allowed.
 - A trip's id, a deadhead's pair of places and a layover's place may each be listed only once, even
   with the same values. Trip ids are shared by all the trip files. An option may be given only once.
-- Deadheads and layovers are whole minutes. They and the times can't exceed 2^32 - 1 seconds.
+- Deadheads and layovers are whole minutes. They and the times can't exceed 2^32 - 1 seconds,
+  though a pull-in may end later than that.
 - Spaces around a cell, the case of a heading, and rows with nothing in them are ignored.
 - A line ends with LF or CR LF. Any other CR is a mistake, and so is a quote in an unquoted cell.
 - A column that's needed may be in the header only once. Every row has as many cells as the header.
 - Only the first mistake is reported, and then no blocks are printed. The trip files are read in the
   order given, then the deadheads and then the layovers, each from the top.
 - A file with a header and no trips is a day that needs 0 buses.
-- Blocks are numbered in the order that they start, and the same files always give the same blocks.
-- A block runs from its first trip to its last. There are no depots, and no limit on a wait.
+- Blocks are numbered by their heading's start, then by their first trip's start, and then as those
+  trips are listed. The same files always give the same blocks.
+- Without a depot, a block runs from its first trip to its last, and there's no limit on a wait.
+- With a depot, a block runs from its pull-out to its last pull-in. A bus is never added to save
+  driving.
+- If both ways between two trips fit, a bus goes through the depot when that's strictly less driving,
+  or when it would wait strictly longer than `--park-after`. If only one fits, it takes that one.
+- A time that's listed from the depot to itself applies to each pull-out for a trip that starts
+  there, and to each pull-in after one that ends there.
+- A missing drive from or to the depot stops the run with exit code 1, after the warnings. Only the
+  first is named: the earliest trip's, and its start before its end.
+- The depot is left out of the warning "no trip starts or ends at", and of no other.
