@@ -5,18 +5,30 @@
 // 136 years, which keeps every sum in range.
 pub type Seconds = Int where 0 <= it <= max_seconds
 
+// A time in a bus's day. A drive from or to the depot can take it outside the trips' range.
+pub type Time = Int where -max_seconds <= it <= 2 * max_seconds
+
 const max_seconds = 0xffff_ffff
 pub const max_minutes = max_seconds / 60
 
-// What H:MM or H:MM:SS means, as the claims state it. Any other text isn't a time.
+// What a time in a file means, as the claims state it. Any other text isn't a time.
 pub spec fn time_in(text: [u8]) -> Int? {
+  if seconds_in(text) is some(time) and time < 1 << 32 { time } else { none }
+}
+
+// What a time in the report means. One with a minus sign is that long before 0:00.
+pub spec fn printed_time_in(text: [u8]) -> Int? {
+  if text.size > 0 and text[0] == '-' { -(try seconds_in(text[1..])) } else { seconds_in(text) }
+}
+
+// What H:MM or H:MM:SS means.
+spec fn seconds_in(text: [u8]) -> Int? {
   parts = text.parts(':')
   if parts.size < 2 or parts.size > 3 { return none }
   hours = try parts[0].parse_digits(10)
   minutes = try sixtieths_in(parts[1])
   seconds = if parts.size == 3 { try sixtieths_in(parts[2]) } else { 0 }
-  time = (hours * 60 + minutes) * 60 + seconds
-  if time < 1 << 32 { time } else { none }
+  (hours * 60 + minutes) * 60 + seconds
 }
 
 spec fn sixtieths_in(text: [u8]) -> Int? {
@@ -68,10 +80,17 @@ fn parse_sixtieths(text: Str) -> Sixtieths? {
 
 fn parse_number(text: Str) -> Seconds? { Seconds.of(try text.parse_digits(10)) }
 
-// Writes HH:MM, and adds :SS if the seconds aren't 0.
-pub fn format_time(time: Seconds) -> Text {
+// Ten minutes before 0:00 is -00:10.
+pub fn format_time(time: Time) -> Text {
   // The text means this very time, so 25:10 can't be written as 01:10.
-  claim time_in(result) == time
+  claim printed_time_in(result) == time
+
+  if time < 0 { "-{format_unsigned(-time)}" } else { format_unsigned(time) }
+}
+
+// Writes HH:MM, and adds :SS if the seconds aren't 0.
+fn format_unsigned(time: Size) -> Text {
+  claim seconds_in(result) == time
 
   text = "{(time / 3600).zero_pad(2)}:{(time / 60 % 60).zero_pad(2)}"
   if time % 60 == 0 { text } else { "{text}:{(time % 60).zero_pad(2)}" }

@@ -11,6 +11,15 @@ test "a time after midnight stays late in the day" {
   expect format_time(90_600) == "25:10"
 }
 
+test "a time before 0:00 gets a minus sign, and none is too early or too late to write" {
+  expect format_time(0) == "00:00"
+  expect format_time(-1) == "-00:00:01"
+  expect format_time(-600) == "-00:10"
+  expect format_time(-90_630) == "-25:10:30"
+  expect format_time(-max_seconds) == "-1193046:28:15"
+  expect format_time(2 * max_seconds) == "2386092:56:30"
+}
+
 test "anything else isn't a time" {
   text = each(
     "",

@@ -1,6 +1,6 @@
 // The text that the scheduler reads.
 import unicode
-import ./clock { format_length, format_time, time_in }
+import ./clock { format_length, format_time, printed_time_in }
 import ./workday { Activity }
 
 // The fleet comes last, where it stays on the screen.
@@ -21,8 +21,8 @@ fn block_text(number: Int, activities: [Activity]) -> Text {
   // The heading's times mean the block's own, and so do those in each row of its table.
   claim any start: Text {
     any end: Text {
-      time_in(start) == activities[0].start
-        and time_in(end) == activities[activities.size - 1].end
+      printed_time_in(start) == activities[0].start
+        and printed_time_in(end) == activities[activities.size - 1].end
         and result.starts_with("Block {number}: {start} to {end}, ")
     }
   }
@@ -42,8 +42,8 @@ fn block_text(number: Int, activities: [Activity]) -> Text {
 spec fn has_times(cells: [Text], activity: Activity) -> Bool {
   cells.size >= 2
     and cells[0].starts_with("  ")
-    and time_in(cells[0].bytes[2..]) == activity.start
-    and time_in(cells[1]) == activity.end
+    and printed_time_in(cells[0].bytes[2..]) == activity.start
+    and printed_time_in(cells[1]) == activity.end
 }
 
 fn fleet_line(workdays: [List<Activity>]) -> Text {
