@@ -17,6 +17,23 @@ pub spec fn needed_gap(travel: Travel, from: Text, to: Text) -> Int? {
   needed_layover(travel, from) + try needed_drive(travel, from, to)
 }
 
+// The drive from the depot to a trip's start, if there's a depot and that can be done.
+pub spec fn needed_pull_out(travel: Travel, trip: Trip) -> Int? {
+  needed_drive(travel, (try travel.depot).place, trip.from)
+}
+
+// The drive from a trip's end to the depot.
+pub spec fn needed_pull_in(travel: Travel, trip: Trip) -> Int? {
+  needed_drive(travel, trip.to, (try travel.depot).place)
+}
+
+// If there's a depot, a bus can get from it to each trip, and back.
+pub spec fn has_depot_drives(trips: [Trip], travel: Travel) -> Bool {
+  travel.depot is none or every trip in trips {
+    needed_pull_out(travel, trip) is not none and needed_pull_in(travel, trip) is not none
+  }
+}
+
 pub spec fn can_follow(travel: Travel, earlier: Trip, later: Trip) -> Bool {
   needed_gap(travel, earlier.to, later.from) is some(gap) and earlier.end + gap <= later.start
 }

@@ -47,10 +47,15 @@ fn look_of(name: Str) -> Text {
   unicode.name_key(unicode.words(visible).join(" "))
 }
 
+// Where every bus starts and ends its day. A bus that would wait longer than `park_after` between
+// two trips goes back there, if it has the time.
+pub data Depot { place: Text, park_after: Seconds? = none }
+
 pub data Travel {
   deadheads: Map<Text, Map<Text, Seconds>> = Map(),  // by where they start, and then where they end
   layovers: Map<Text, Seconds> = Map(),
   default_layover: Seconds = 0,
+  depot: Depot? = none,
 }
 
 // The pause that a bus needs after a trip that ends at this place.
@@ -63,8 +68,8 @@ pub fn Travel.deadhead(self, from: Str, to: Str) -> Seconds? {
   if from == to { 0 } else { none }
 }
 
-// The places that have a layover or a deadhead, but where no trip starts or ends. One may be
-// misspelled, which would cost a bus or cut a layover short.
+// The places that have a layover or a deadhead, but where no trip starts or ends, apart from the
+// depot. One may be misspelled, which would cost a bus or cut a layover short.
 pub fn Travel.unknown_places(self, timetable: Timetable) -> List<Text> {
   var named = Set.of(@layovers.keys())
   for from, times in @deadheads {
@@ -77,5 +82,6 @@ pub fn Travel.unknown_places(self, timetable: Timetable) -> List<Text> {
     _ = named.swap_remove(trip.to)
   }
 
+  if @depot is some(depot) { _ = named.swap_remove(depot.place) }
   named.keys().sorted()
 }

@@ -28,6 +28,9 @@ test "a place that no trip uses is unknown, wherever it's named" {
   travel.deadheads["B"] = Map.of_pairs([("A", 60), ("D", 60), ("b", 60)])
   travel.deadheads["C"] = Map.of_pairs([("A", 60)])
   expect travel.unknown_places(Timetable.of([trip_at("1", 0)])) == ["C", "D", "b"]
+
+  travel.depot = Depot { place: "b" }
+  expect travel.unknown_places(Timetable.of([trip_at("1", 0)])) == ["C", "D"]
 }
 
 test "places look alike only if no letter, accent or digit tells them apart" {

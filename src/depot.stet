@@ -1,0 +1,51 @@
+// The drives between the depot and the trips.
+import ./clock { Seconds }
+import ./rules { has_depot_drives, needed_drive, needed_pull_in, needed_pull_out }
+import ./timetable { Timetable, Travel, Trip }
+
+// The drive from the depot to the trip's start. It's none if it's missing, or there's no depot.
+pub fn pull_out(travel: Travel, trip: Trip) -> Seconds? {
+  claim result == needed_pull_out(travel, trip)
+
+  travel.deadhead((try travel.depot).place, trip.from)
+}
+
+// The drive from the trip's end to the depot.
+pub fn pull_in(travel: Travel, trip: Trip) -> Seconds? {
+  claim result == needed_pull_in(travel, trip)
+
+  travel.deadhead(trip.to, (try travel.depot).place)
+}
+
+pub data MissingDrive { from: Text, to: Text, trip: Size }
+
+// The first drive from or to the depot that a trip needs and that wasn't given.
+pub fn missing_drive(timetable: Timetable, travel: Travel) -> MissingDrive? {
+  claim (result is none) == has_depot_drives(timetable.trips, travel)
+  claim if result is some(missing) { is_first_missing(missing, timetable.trips, travel) }
+
+  depot = try travel.depot
+  for at, trip in timetable.trips {
+    if pull_out(travel, trip) is none {
+      return MissingDrive { from: depot.place, to: trip.from, trip: at }
+    }
+
+    if pull_in(travel, trip) is none {
+      return MissingDrive { from: trip.to, to: depot.place, trip: at }
+    }
+  }
+
+  none
+}
+
+// No earlier trip lacks a drive, and a trip's start comes before its end.
+spec fn is_first_missing(missing: MissingDrive, trips: [Trip], travel: Travel) -> Bool {
+  (some(depot), some(trip)) = (travel.depot, trips.get(missing.trip)) else return false
+  has_depot_drives(trips[..missing.trip], travel)
+    and needed_drive(travel, missing.from, missing.to) is none
+    and if needed_pull_out(travel, trip) is none {
+      missing.from == depot.place and missing.to == trip.from
+    } else {
+      missing.from == trip.to and missing.to == depot.place
+    }
+}

@@ -1,0 +1,32 @@
+import ./timetable { Depot }
+
+fn trip(id: Str, from: Str, hour: u8, to: Str) -> Trip {
+  Trip { id, from, start: Int(hour) * 3600, to, end: Int(hour) * 3600 + 1800 }
+}
+
+fn missing_in(trips: List<Trip>, drives: [(Str, Str)] = []) -> Text? {
+  var travel = Travel { depot: Depot { place: "G" } }
+  for (from, to) in drives { travel.deadheads.get_or_insert(from, Map())[to] = 0 }
+  timetable = Timetable.of(trips)
+  missing = try missing_drive(timetable, travel)
+  "{missing.from} to {missing.to} ({timetable.trips[missing.trip].id})"
+}
+
+test "a trip needs a drive to its start and then one from its end, and no others" {
+  trips: List<Trip> = [trip("1", "A", 6, "B")]
+  expect missing_in(trips, [("A", "G"), ("G", "B"), ("B", "A")]) == "G to A (1)"
+  expect missing_in(trips, [("G", "A"), ("A", "G"), ("B", "A")]) == "B to G (1)"
+  expect missing_in(trips, [("G", "A"), ("B", "G")]) is none
+}
+
+test "the missing drive is the earliest trip's, or the first listed of those that tie" {
+  trips: List<Trip> = [trip("owl", "A", 25, "G"), trip("z", "G", 6, "Z"), trip("b", "B", 6, "G")]
+  expect missing_in(trips) == "Z to G (z)"
+  expect missing_in(trips, [("Z", "G")]) == "G to B (b)"
+}
+
+test "no drive is needed at the depot itself, without trips, or without a depot" {
+  expect missing_in([trip("1", "G", 6, "G")]) is none
+  expect missing_in([]) is none
+  expect missing_drive(Timetable.of([trip("1", "A", 6, "B")]), Travel {}) is none
+}
