@@ -1,6 +1,8 @@
-// The drives between the depot and the trips.
+// The drives between the depot and the trips, and when a bus goes back there between two trips.
 import ./clock { Seconds }
-import ./rules { has_depot_drives, needed_drive, needed_pull_in, needed_pull_out }
+import ./rules {
+  can_follow, goes_through_depot, has_depot_drives, needed_drive, needed_pull_in, needed_pull_out,
+}
 import ./timetable { Timetable, Travel, Trip }
 
 // The drive from the depot to the trip's start. It's none if it's missing, or there's no depot.
@@ -48,4 +50,31 @@ spec fn is_first_missing(missing: MissingDrive, trips: [Trip], travel: Travel) -
     } else {
       missing.from == trip.to and missing.to == depot.place
     }
+}
+
+pub type Way = direct | through_depot
+
+// How a bus gets from one trip to the next, or none if it can't.
+pub fn way_between(travel: Travel, earlier: Trip, later: Trip) -> Way? {
+  claim (result is not none) == can_follow(travel, earlier, later)
+  claim (result == :through_depot) == goes_through_depot(travel, earlier, later)
+
+  spare = Int(later.start) - earlier.end - travel.layover(earlier.to)
+  direct = travel.deadhead(earlier.to, later.from)
+  if pull_in(travel, earlier) is some(back) and pull_out(travel, later) is some(out) {
+    return choose_way(spare, direct, back + out, (try travel.depot).park_after)
+  }
+
+  if try direct <= spare { :direct } else { none }
+}
+
+// `spare` is the time from the end of the layover to the next trip, and `direct` and `through` are
+// each way's driving.
+pub fn choose_way(spare: Int, direct: Seconds?, through: Int, park_after: Seconds?) -> Way? {
+  if direct is some(drive) and drive <= spare {
+    is_long_wait = park_after is some(limit) and spare - drive > limit
+    if through > spare or (drive <= through and not is_long_wait) { return :direct }
+  }
+
+  if through <= spare { :through_depot } else { none }
 }

@@ -1,3 +1,4 @@
+import ./depot_model
 import ./timetable { Depot }
 
 fn trip(id: Str, from: Str, hour: u8, to: Str) -> Trip {
@@ -29,4 +30,33 @@ test "no drive is needed at the depot itself, without trips, or without a depot"
   expect missing_in([trip("1", "G", 6, "G")]) is none
   expect missing_in([]) is none
   expect missing_drive(Timetable.of([trip("1", "A", 6, "B")]), Travel {}) is none
+}
+
+test choose_way {
+  // If only one way fits, to the second, the bus takes it, however long it then waits.
+  599, 600, 900, none  => none
+  600, 600, 900, none  => :direct
+  899, 600, 900, 0     => :direct
+  899, none, 900, none => none
+  900, none, 900, none => :through_depot
+  900, 901, 900, none  => :through_depot
+
+  // If both fit, the depot has to be strictly less driving, or the wait strictly too long.
+  9000, 901, 900, none => :through_depot
+  9000, 900, 900, none => :direct
+  900, 600, 900, 0     => :through_depot
+  900, 900, 900, 0     => :direct
+  4200, 600, 900, 3600 => :direct
+  4201, 600, 900, 3600 => :through_depot
+}
+
+test "each connection is made as the model makes it" (seed: u64) {
+  (timetable, travel) = depot_model.random_day(seed, 12)
+  for earlier in timetable.trips {
+    for later in timetable.trips {
+      expected = depot_model.connection(travel, earlier, later)
+      expect way_between(travel, earlier, later).map(way => way is :through_depot)
+        == expected.map(made => made.is_through_depot)
+    }
+  }
 }

@@ -1,10 +1,10 @@
-// Which trips can follow which. A large timetable has billions of such pairs, so they aren't
-// listed. If a bus can make one departure from a place then it can make all the later ones, so it's
-// enough to keep each place's departures in order, and the time that it takes to get there.
+// Which trips can follow which directly. A large timetable has billions of such pairs, so they
+// aren't listed. If a bus can make one departure from a place then it can make all the later ones,
+// so it's enough to keep each place's departures in order, and the time that it takes to get there.
 part proofs/network
 
 import ./clock { Seconds }
-import ./rules { can_follow, needed_gap }
+import ./rules { fits_directly, needed_gap }
 import ./timetable { Timetable, Travel, Trip }
 
 pub data Departure { trip: Size, start: Seconds }
@@ -48,10 +48,10 @@ pub spec fn Network.connects(self, earlier: Int, later: Int) -> Bool {
 pub fn Network.of(timetable: Timetable, travel: Travel) -> Network {
   claim result.arrivals.size == timetable.trips.size
 
-  // It has every connection that the rules allow, and no other.
+  // It has every direct connection that the rules allow, and no other.
   claim every a, earlier in timetable.trips {
     every b, later in timetable.trips {
-      result.connects(a, b) == can_follow(travel, earlier, later)
+      result.connects(a, b) == fits_directly(travel, earlier, later)
     }
   }
 

@@ -34,8 +34,31 @@ pub spec fn has_depot_drives(trips: [Trip], travel: Travel) -> Bool {
   }
 }
 
-pub spec fn can_follow(travel: Travel, earlier: Trip, later: Trip) -> Bool {
+pub spec fn fits_directly(travel: Travel, earlier: Trip, later: Trip) -> Bool {
   needed_gap(travel, earlier.to, later.from) is some(gap) and earlier.end + gap <= later.start
+}
+
+pub spec fn driving_through_depot(travel: Travel, earlier: Trip, later: Trip) -> Int? {
+  (try needed_pull_in(travel, earlier)) + try needed_pull_out(travel, later)
+}
+
+pub spec fn fits_through_depot(travel: Travel, earlier: Trip, later: Trip) -> Bool {
+  driving_through_depot(travel, earlier, later) is some(driving)
+    and earlier.end + needed_layover(travel, earlier.to) + driving <= later.start
+}
+
+pub spec fn can_follow(travel: Travel, earlier: Trip, later: Trip) -> Bool {
+  fits_directly(travel, earlier, later) or fits_through_depot(travel, earlier, later)
+}
+
+// If both ways fit, the depot has to be less driving, or the direct way's wait too long.
+pub spec fn goes_through_depot(travel: Travel, earlier: Trip, later: Trip) -> Bool {
+  if not fits_through_depot(travel, earlier, later) { return false }
+  if not fits_directly(travel, earlier, later) { return true }
+  direct = needed_drive(travel, earlier.to, later.from) else return true
+  wait = Int(later.start) - earlier.end - needed_layover(travel, earlier.to) - direct
+  (driving_through_depot(travel, earlier, later) is some(driving) and driving < direct)
+    or (travel.depot is some(depot) and depot.park_after is some(limit) and wait > limit)
 }
 
 // Every trip is in exactly one block, and a bus can make each connection in its block.
