@@ -58,7 +58,7 @@ fn totals(workdays: [List<Activity>]) -> Text {
   var trips = 0, empty = 0
   for activities in workdays {
     trips += activities.count(activity => activity.kind is :trip(_))
-    empty += activities.sum(activity => if activity.kind is :empty { length(activity) } else { 0 })
+    empty += activities.sum(activity => activity.empty_time())
   }
 
   "{trips.with_noun("trip", "trips")}, {format_length(empty)} empty"
@@ -75,6 +75,9 @@ fn row(activity: Activity) -> List<Text> {
     :layover => ("layover", "at {activity.from}")
     :empty => ("empty run", route)
     :wait => ("wait", "at {activity.from}")
+    :pull_in => ("pull-in", route)
+    :parked => ("parked", "at {activity.from}")
+    :pull_out => ("pull-out", route)
   }
 
   [

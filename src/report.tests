@@ -23,6 +23,29 @@ test "each block lists its activities, and the fleet comes last" {
     """
 }
 
+test "pull-outs and pull-ins are in the heading and the empty time, and parking isn't empty time" {
+  day: List<Activity> = [
+    Activity { kind: :pull_out, from: "Yard", start: -600, to: "Hub", end: 600 },
+    Activity { kind: :trip("7"), from: "Hub", start: 600, to: "Mill", end: 3000 },
+    Activity { kind: :pull_in, from: "Mill", start: 3000, to: "Yard", end: 3300 },
+    Activity { kind: :parked, from: "Yard", start: 3300, to: "Yard", end: 7200 },
+    Activity { kind: :trip("8"), from: "Yard", start: 7200, to: "Hub", end: 9000 },
+    Activity { kind: :pull_in, from: "Hub", start: 9000, to: "Yard", end: 9900 },
+  ]
+  expect report([day]) == """
+    Block 1: -00:10 to 02:45, 2 trips, 40 min empty
+      -00:10  00:10  20 min  pull-out  Yard -> Hub
+       00:10  00:50  40 min  trip 7    Hub -> Mill
+       00:50  00:55   5 min  pull-in   Mill -> Yard
+       00:55  02:00  65 min  parked    at Yard
+       02:00  02:30  30 min  trip 8    Yard -> Hub
+       02:30  02:45  15 min  pull-in   Hub -> Yard
+
+    Minimum fleet: 1 bus for 2 trips, 40 min empty
+
+    """
+}
+
 expect report([]) == "Minimum fleet: 0 buses for 0 trips, 0 min empty\n"
 
 test "a name can't break a line or control the terminal" {

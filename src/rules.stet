@@ -61,6 +61,32 @@ pub spec fn goes_through_depot(travel: Travel, earlier: Trip, later: Trip) -> Bo
     or (travel.depot is some(depot) and depot.park_after is some(limit) and wait > limit)
 }
 
+// The empty driving between two trips, by the way that the bus takes.
+pub spec fn empty_between(travel: Travel, earlier: Trip, later: Trip) -> Int {
+  if goes_through_depot(travel, earlier, later) {
+    driving_through_depot(travel, earlier, later) else 0
+  } else {
+    needed_drive(travel, earlier.to, later.from) else 0
+  }
+}
+
+// A block's empty time, from its pull-out to the end of its last trip.
+pub spec fn empty_until_last_trip(block: [Size], trips: [Trip], travel: Travel) -> Int {
+  index = block.last() else return 0
+  last = trips.get(index) else return 0
+  if block.size == 1 { return needed_pull_out(travel, last) else 0 }
+  previous = trips.get(block[block.size - 2]) else return 0
+  empty_until_last_trip(block[..block.size - 1], trips, travel)
+    + empty_between(travel, previous, last)
+}
+
+// All of a block's empty runs, pull-outs and pull-ins.
+pub spec fn empty_time(block: [Size], trips: [Trip], travel: Travel) -> Int {
+  index = block.last() else return 0
+  last = trips.get(index) else return 0
+  empty_until_last_trip(block, trips, travel) + (needed_pull_in(travel, last) else 0)
+}
+
 // Every trip is in exactly one block, and a bus can make each connection in its block.
 pub spec fn is_schedule(blocks: [List<Size>], trips: [Trip], travel: Travel) -> Bool {
   has_each_trip_once(blocks, trips.size) and every block in blocks { can_run(block, trips, travel) }

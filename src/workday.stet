@@ -1,10 +1,20 @@
-// What a bus does all day: its trips, and the layovers, empty runs and waits between them.
-import ./clock { Seconds }
-import ./rules { can_follow, can_run, needed_drive, needed_layover }
+// What a bus does all day: its trips, the layovers, empty runs and waits between them, and its
+// drives from and to the depot.
+import ./clock { Time }
+import ./depot { way_between }
+import ./rules { can_follow, can_run, empty_time, has_depot_drives, needed_drive, needed_layover }
 import ./timetable { Timetable, Travel, Trip }
 
-pub type Kind = trip(Text) | layover | empty | wait
-pub data Activity { kind: Kind, from: Text, start: Seconds, to: Text, end: Seconds }
+pub type Kind = trip(Text) | layover | empty | wait | pull_in | parked | pull_out
+pub data Activity { kind: Kind, from: Text, start: Time, to: Text, end: Time }
+
+// How long the bus drives empty in this activity.
+pub fn Activity.empty_time(self) -> Int {
+  match @kind {
+    :empty | :pull_in | :pull_out => Int(@end) - @start
+    :trip(_) | :layover | :wait | :parked => 0
+  }
+}
 
 // Each activity begins when and where the one before it ended, and none runs backward.
 spec fn is_unbroken(activities: [Activity]) -> Bool {
@@ -31,40 +41,78 @@ spec fn shows(activity: Activity, trip: Trip) -> Bool {
     and activity.end == trip.end
 }
 
-// A layover or an empty run has the length that was given, and a bus that pauses stays where it is.
+spec fn is_depot(place: Text, travel: Travel) -> Bool {
+  travel.depot is some(depot) and depot.place == place
+}
+
+// A layover or a drive has the length that was given, and a bus that pauses stays where it is.
 spec fn is_as_given(activity: Activity, travel: Travel) -> Bool {
   length = Int(activity.end) - activity.start
+  is_drive = needed_drive(travel, activity.from, activity.to) == length
   match activity.kind {
     :trip(_) => true
     :layover => activity.from == activity.to and length == needed_layover(travel, activity.from)
-    :empty => needed_drive(travel, activity.from, activity.to) == length
+    :empty => is_drive
     :wait => activity.from == activity.to
+    :pull_in => is_drive and is_depot(activity.to, travel)
+    :parked => activity.from == activity.to and is_depot(activity.from, travel)
+    :pull_out => is_drive and is_depot(activity.from, travel)
   }
 }
 
-// Between two trips come a layover, an empty run and a wait, each at most once and in that order.
-// The layover and the empty run are only left out if they take no time.
+// Between two trips come a layover, and then either an empty run and a wait, or a pull-in, parking
+// and a pull-out, each at most once and in that order. A layover or a drive is only left out if it
+// takes no time.
 spec fn may_come_next(previous: Activity, next: Activity, travel: Travel) -> Bool {
-  has_rested = previous.kind is not :trip(_) or needed_layover(travel, previous.to) == 0
-  has_driven = previous.kind is :empty | :wait or needed_drive(travel, previous.to, next.from) == 0
+  needs_no_drive = needed_drive(travel, previous.to, next.from) == 0
+  is_free = previous.kind is :layover
+    or (previous.kind is :trip(_) and needed_layover(travel, previous.to) == 0)
+  is_in = previous.kind is :pull_in or (is_free and needs_no_drive)
   match next.kind {
     :layover => previous.kind is :trip(_)
-    :empty => previous.kind is :trip(_) | :layover and has_rested
-    :wait => previous.kind is not :wait and has_rested and has_driven
-    :trip(_) => has_rested and has_driven
+    :empty | :pull_in => is_free
+    :wait => previous.kind is :empty or (is_free and needs_no_drive)
+    :parked => is_in
+    :pull_out => is_in or previous.kind is :parked
+    :trip(_) => previous.kind is :empty | :wait | :pull_out
+      or (needs_no_drive and (is_free or previous.kind is :pull_in | :parked))
   }
+}
+
+// The day's last pull-in leaves as its trip ends, with no layover.
+spec fn is_in_order(activities: [Activity], travel: Travel) -> Bool {
+  every at in 1..activities.size {
+    if at == activities.size - 1 and activities[at].kind is :pull_in {
+      activities[at - 1].kind is :trip(_)
+    } else {
+      may_come_next(activities[at - 1], activities[at], travel)
+    }
+  }
+}
+
+// With a depot, the day begins and ends there, and the drive is only left out if it takes no time.
+// Without one, it begins and ends with a trip.
+spec fn has_ends(first: Activity, last: Activity, travel: Travel) -> Bool {
+  depot = travel.depot else return first.kind is :trip(_) and last.kind is :trip(_)
+  needs_no_drive = needed_drive(travel, depot.place, depot.place) == 0
+  first.from == depot.place
+    and last.to == depot.place
+    and (first.kind is :pull_out or (first.kind is :trip(_) and needs_no_drive))
+    and (last.kind is :pull_in or (last.kind is :trip(_) and needs_no_drive))
 }
 
 // The activities of a block from `build_blocks`, in order.
 pub fn workday(timetable: Timetable, travel: Travel, block: [Size]) -> List<Activity> {
   proved require can_run(block, timetable.trips, travel)
+  proved require has_depot_drives(timetable.trips, travel)
   claim is_unbroken(result)
   claim has_trips(result, block, timetable.trips)
   claim every activity in result { is_as_given(activity, travel) }
-  claim every at in 1..result.size { may_come_next(result[at - 1], result[at], travel) }
-  claim if result.size > 0 {
-    result[0].kind is :trip(_) and result[result.size - 1].kind is :trip(_)
-  }
+  claim is_in_order(result, travel)
+  claim if result.size > 0 { has_ends(result[0], result[result.size - 1], travel) }
+
+  // Its empty time is the one that `build_blocks` keeps as low as it can.
+  claim result.sum(activity => activity.empty_time()) == empty_time(block, timetable.trips, travel)
 
   var activities = List<Activity>()
   for at, index in block {
@@ -83,6 +131,8 @@ pub fn workday(timetable: Timetable, travel: Travel, block: [Size]) -> List<Acti
     trip = timetable.trips[index]
     if at > 0 {
       activities.append(between(timetable.trips[block[at - 1]], trip, travel))
+    } else if travel.depot is some(depot) {
+      add(edit activities, pull_out(depot.place, trip, travel))
     }
 
     activities.push(Activity {
@@ -94,32 +144,57 @@ pub fn workday(timetable: Timetable, travel: Travel, block: [Size]) -> List<Acti
     })
   }
 
+  if travel.depot is some(depot) and block.last() is some(index) {
+    last = timetable.trips[index]
+    add(edit activities, drive(:pull_in, last.to, last.end, depot.place, travel))
+  }
+
   activities
 }
 
-// The bus takes its layover where it arrived, then drives empty, and then waits for the next trip.
-// What takes no time is left out, unless it moves the bus.
+// The bus takes its layover where it arrived. Then it drives empty and waits for the next trip, or
+// else it pulls in, and is parked until it has to pull out.
 fn between(earlier: Trip, later: Trip, travel: Travel) -> List<Activity> {
   proved require can_follow(travel, earlier, later)
   claim result.filter(activity => activity.kind is :trip(_)).is_empty()
 
-  (from, to) = (earlier.to, later.from)
-  deadhead = travel.deadhead(from, to) else panic("a block only has connections that can be made")
-  leaves = earlier.end + travel.layover(from)
-  arrives = leaves + deadhead
-
+  leaves = earlier.end + travel.layover(earlier.to)
   var activities = List<Activity>()
-  if earlier.end < leaves {
-    activities.push(Activity { kind: :layover, from, start: earlier.end, to: from, end: leaves })
-  }
-
-  if leaves < arrives or from != to {
-    activities.push(Activity { kind: :empty, from, start: leaves, to, end: arrives })
-  }
-
-  if arrives < later.start {
-    activities.push(Activity { kind: :wait, from: to, start: arrives, to, end: later.start })
+  add(edit activities, pause(:layover, earlier.to, earlier.end, leaves))
+  if way_between(travel, earlier, later) == :through_depot and travel.depot is some(depot) {
+    back = drive(:pull_in, earlier.to, leaves, depot.place, travel)
+    out = pull_out(depot.place, later, travel)
+    add(edit activities, back)
+    add(edit activities, pause(:parked, depot.place, back.end, out.start))
+    add(edit activities, out)
+  } else {
+    run = drive(:empty, earlier.to, leaves, later.from, travel)
+    add(edit activities, run)
+    add(edit activities, pause(:wait, later.from, run.end, later.start))
   }
 
   activities
+}
+
+// What takes no time is left out, unless it moves the bus.
+fn add(edit activities: List<Activity>, take activity: Activity) {
+  if activity.start < activity.end or activity.from != activity.to { activities.push(activity) }
+}
+
+fn pause(kind: Kind, place: Str, start: Time, end: Time) -> Activity {
+  Activity { kind, from: place, start, to: place, end }
+}
+
+fn drive(kind: Kind, from: Str, start: Time, to: Str, travel: Travel) -> Activity {
+  Activity { kind, from, start, to, end: start + drive_time(from, to, travel) }
+}
+
+// It arrives just as the trip starts.
+fn pull_out(depot: Str, trip: Trip, travel: Travel) -> Activity {
+  start = Int(trip.start) - drive_time(depot, trip.from, travel)
+  Activity { kind: :pull_out, from: depot, start, to: trip.from, end: trip.start }
+}
+
+fn drive_time(from: Str, to: Str, travel: Travel) -> Int {
+  travel.deadhead(from, to) else panic("a block only has drives that were given")
 }

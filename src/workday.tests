@@ -1,5 +1,7 @@
 import ./blocks { build_blocks }
+import ./clock { Seconds }
 import ./model { Day }
+import ./timetable { Depot }
 
 test "a workday has no gaps in time or place, and has its block's trips" (day: Day) {
   (timetable, travel) = (day.timetable(), day.travel())
@@ -36,4 +38,30 @@ test "what takes no time is left out, unless it moves the bus" {
   expect after_arrival_at_b("B", 100, travel).is_empty()
   expect after_arrival_at_b("C", 100, travel)
     == [Activity { kind: :empty, from: "B", start: 100, to: "C", end: 100 }]
+}
+
+test "through the depot, the layover comes first, and the pull-out arrives as the trip starts" {
+  var travel = Travel { default_layover: 10, depot: Depot { place: "G" } }
+  travel.deadheads["B"] = Map.of_pairs([("G", 20)])
+  travel.deadheads["G"] = Map.of_pairs([("C", 30)])
+  expect after_arrival_at_b("C", 200, travel) == [
+    Activity { kind: :layover, from: "B", start: 100, to: "B", end: 110 },
+    Activity { kind: :pull_in, from: "B", start: 110, to: "G", end: 130 },
+    Activity { kind: :parked, from: "G", start: 130, to: "G", end: 170 },
+    Activity { kind: :pull_out, from: "G", start: 170, to: "C", end: 200 },
+  ]
+}
+
+test "a day at the depot has no pull-out or pull-in, unless the depot has a turning loop" {
+  timetable = Timetable.of([Trip { id: "1", from: "G", start: 0, to: "G", end: 100 }])
+  trip = Activity { kind: :trip("1"), from: "G", start: 0, to: "G", end: 100 }
+  var travel = Travel { default_layover: 10, depot: Depot { place: "G" } }
+  expect workday(timetable, travel, [0]) == [trip]
+
+  travel.deadheads["G"] = Map.of_pairs([("G", 60)])
+  expect workday(timetable, travel, [0]) == [
+    Activity { kind: :pull_out, from: "G", start: -60, to: "G", end: 0 },
+    trip,
+    Activity { kind: :pull_in, from: "G", start: 100, to: "G", end: 160 },
+  ]
 }
