@@ -1,0 +1,86 @@
+// What each connection saves, compared with giving each trip a bus of its own from the depot. It
+// always saves a bus. A direct one also saves a pull-in and a pull-out, less its own empty run.
+import ./assignment { Choices, Span }
+import ./clock { Seconds }
+import ./depot { pull_in, pull_out }
+import ./network { Network, first_departure }
+import ./rules { has_depot_drives, needed_pull_in, needed_pull_out }
+import ./timetable { Timetable, Travel }
+
+// Each trip's drives from and to the depot.
+pub data Drives { pull_outs: List<Seconds>, pull_ins: List<Seconds> }
+
+pub fn Drives.of(timetable: Timetable, travel: Travel) -> Drives {
+  proved require travel.depot is not none and has_depot_drives(timetable.trips, travel)
+  claim result.are_for(timetable, travel)
+
+  Drives {
+    pull_outs: timetable.trips.map(trip => pull_out(travel, trip) else panic("it was checked")),
+    pull_ins: timetable.trips.map(trip => pull_in(travel, trip) else panic("it was checked")),
+  }
+}
+
+pub spec fn Drives.are_for(self, timetable: Timetable, travel: Travel) -> Bool {
+  @pull_outs.size == timetable.trips.size
+    and @pull_ins.size == timetable.trips.size
+    and every at, trip in timetable.trips {
+      needed_pull_out(travel, trip) == @pull_outs[at]
+        and needed_pull_in(travel, trip) == @pull_ins[at]
+    }
+}
+
+// A bus counts for more driving than any schedule has, so none is ever added to save driving.
+pub fn Drives.worth_of_bus(self) -> Int {
+  @pull_outs.sum(time => Int(time)) + @pull_ins.sum(time => Int(time)) + 1
+}
+
+// The slots have every trip in the order that it would pull out, and then each place's departures.
+// The trips that can follow another through the depot are a span of those, and so are the ones that
+// its bus would go to directly at each place.
+pub fn savings(timetable: Timetable, travel: Travel, drives: Drives) -> Choices {
+  (trips, worth) = (timetable.trips[..], drives.worth_of_bus())
+  leaves = List.filled_by(trips.size, trip => Int(trips[trip].start) - drives.pull_outs[trip])
+  var slots = List<Size>.filled_by(trips.size, trip => trip)
+  slots.sort_by_int(trip => leaves[trip])
+
+  network = Network.of(timetable, travel)
+  var first_slots = List<Size>()
+  for departures in network.departures {
+    first_slots.push(slots.size)
+    for departure in departures { slots.push(departure.trip) }
+  }
+
+  var all_spans = List<List<Span>>()
+  for earlier, trip in trips {
+    (layover, back) = (travel.layover(trip.to), drives.pull_ins[earlier])
+    ready = Int(trip.end) + layover
+    var spans = List<Span>()
+    for route in network.routes[network.arrivals[earlier].place] {
+      (departures, offset) = (network.departures[route.place][..], first_slots[route.place])
+      (direct, through) = (route.gap - layover, Int(back) + drives.pull_outs[departures[0].trip])
+      if through <= direct { continue }
+
+      // The bus goes directly until the wait is too long, and there's also time to pull in and out.
+      first = first_departure(departures, ready + direct)
+      end = if travel.depot?.park_after is some(limit) {
+        first_departure(departures, ready + max(direct + limit + 1, through))
+      } else {
+        departures.size
+      }
+
+      if first < end {
+        spans.push(Span {
+          first: offset + first,
+          end: offset + end,
+          gain: worth + through - direct,
+        })
+      }
+    }
+
+    first = slots[..trips.size].partition_point(later => leaves[later] < ready + back)
+    spans.push(Span { first, end: trips.size, gain: worth })
+    all_spans.push(spans)
+  }
+
+  Choices { slots, spans: all_spans }
+}
