@@ -1,9 +1,11 @@
-// Chains a timetable's trips into the fewest blocks.
+// Chains a timetable's trips into the fewest blocks, and with a depot, the least empty driving.
 part proofs/blocks
 
+import ./assignment { best_assignment }
 import ./matching { Matching }
 import ./network { Network }
 import ./rules { can_follow, can_run, has_each_trip_once, is_schedule, times_run }
+import ./savings { Drives, savings }
 import ./search { is_dead_end, is_freed, is_reached }
 import ./solver
 import ./timetable { Timetable, Travel, Trip }
@@ -42,15 +44,32 @@ pub fn build_blocks(timetable: Timetable, travel: Travel) -> List<List<Size>> {
     timetable.trips[result[at - 1][0]].start <= timetable.trips[result[at][0]].start
   }
 
-  network = Network.of(timetable, travel)
-  matching = solver.maximum_matching(network)
-  blocks = chain(matching)
-  prove every block in blocks { can_run(block, timetable.trips, travel) }
+  blocks = if travel.depot is none {
+    fewest_blocks(timetable, travel)
+  } else {
+    blocks_from_depot(timetable, travel)
+  }
+
   prove every block in blocks { has_no_overlap(block, timetable.trips) } by {
     never_overlaps(block, timetable.trips, travel)
   }
 
+  blocks
+}
+
+fn fewest_blocks(timetable: Timetable, travel: Travel) -> List<List<Size>> {
+  network = Network.of(timetable, travel)
+  matching = solver.maximum_matching(network)
+  blocks = chain(matching)
+  prove every block in blocks { can_run(block, timetable.trips, travel) }
   proof is_smallest(blocks, timetable.trips, travel, network, matching)
+  blocks
+}
+
+fn blocks_from_depot(timetable: Timetable, travel: Travel) -> List<List<Size>> {
+  drives = Drives.of(timetable, travel)
+  var blocks = chain(best_assignment(savings(timetable, travel, drives)).matching)
+  blocks.sort_by_int(block => Int(timetable.trips[block[0]].start) - drives.pull_outs[block[0]])
   blocks
 }
 

@@ -1,6 +1,7 @@
 import ./clock
+import ./depot_model
 import ./model { Day }
-import ./timetable { Trip }
+import ./timetable { Depot, Trip }
 
 // Builds the day's blocks, checks that they can be run, and returns how many there are.
 fn checked_fleet(day: Day) -> Int {
@@ -74,4 +75,58 @@ test "no bus drives empty if the fleet is as small without that" (rules: Day, se
   })
 
   expect has_empty_run == (blocks.size < staying.fleet_by_trying_all())
+}
+
+// Builds the day's blocks, checks that they're in order and can be run, and returns their cost.
+fn checked_cost(timetable: Timetable, travel: Travel) -> depot_model.Cost {
+  trips = timetable.trips
+  blocks = build_blocks(timetable, travel)
+  expect blocks.flat_map(block => block).sorted() == List<Size>.filled_by(trips.size, trip => trip)
+  expect blocks
+    .map(block => {
+      first = trips[block[0]]
+      (first.start - depot_model.pull_out(travel, first), first.start, block[0])
+    })
+    .is_sorted()
+
+  cost = depot_model.cost_of(travel, blocks.map(block => block.map(at => trips[at])))
+  cost else panic("a bus can't make a connection")
+}
+
+test "with a depot, no way of sharing out the trips takes fewer buses, or as many and less driving" (
+  seed: u64,
+) {
+  (timetable, travel) = depot_model.random_day(seed, each(0, 1, 4, 8))
+  expect checked_cost(timetable, travel)
+    == depot_model.least_cost_by_trying_all(travel, timetable.trips)
+}
+
+test "with a depot, the buses and the driving are as few as the textbook algorithm's" (seed: u64) {
+  (timetable, travel) = depot_model.random_day(seed, 60)
+  expect checked_cost(timetable, travel)
+    == depot_model.least_cost_by_assignment(travel, timetable.trips)
+}
+
+test "parking never changes the number of buses" (seed: u64, park_after: clock.Seconds?) {
+  (timetable, travel) = depot_model.random_day(seed, 30)
+  depot = Depot { ..depot_model.depot_of(travel), park_after }
+  expect build_blocks(timetable, Travel { ..travel, depot }).size
+    == build_blocks(timetable, travel).size
+}
+
+// "east" could go straight on to "late", and then no bus would drive empty at all. But "early"
+// would need a third bus.
+test "no bus is added to save driving, however much" {
+  far = 1_000_000_000
+  var travel = Travel { depot: Depot { place: "G" } }
+  travel.deadheads["G"] = Map.of_pairs([("East", 2 * far)])
+  travel.deadheads["East"] = Map.of_pairs([("G", far)])
+  trips: List<Trip> = [
+    Trip { id: "east", from: "G", start: 0, to: "East", end: 10 },
+    Trip { id: "long", from: "G", start: 0, to: "G", end: far + 20 },
+    Trip { id: "early", from: "G", start: far + 10, to: "G", end: 4 * far },
+    Trip { id: "late", from: "East", start: 3 * far + 20, to: "G", end: 4 * far },
+  ]
+
+  expect blocks_of(trips, travel) == [[0, 2], [1, 3]]
 }

@@ -1,4 +1,5 @@
 // Generated days with a depot, and a slow model of its rules that shares no logic with the program.
+import graph
 import random
 import ./timetable { Depot, Timetable, Travel, Trip }
 
@@ -81,4 +82,59 @@ pub fn connection(travel: Travel, earlier: Trip, later: Trip) -> Connection? {
   wait = later.start - leaves - direct.driving
   if through.driving < direct.driving { return through }
   if depot_of(travel).park_after is some(limit) and wait > limit { through } else { direct }
+}
+
+// Fewer buses come first, and then less empty time, so these compare as tuples do.
+pub type Cost = (Int, Int)
+
+// What these blocks cost, if they can be run.
+pub fn cost_of(travel: Travel, blocks: [List<Trip>]) -> Cost? {
+  var empty = 0
+  for block in blocks {
+    empty += pull_out(travel, block[0]) + pull_in(travel, block[block.size - 1])
+    for at in 1..block.size {
+      empty += (try connection(travel, block[at - 1], block[at])).driving
+    }
+  }
+
+  (blocks.size, empty)
+}
+
+// Tries each trip on every bus, and on a new one. This knows nothing about matching.
+pub fn least_cost_by_trying_all(
+  travel: Travel,
+  trips: [Trip],
+  blocks: List<List<Trip>> = [],
+) -> Cost {
+  trip = trips.first() else return cost_of(travel, blocks) else panic("each connection was tried")
+  var least = least_cost_by_trying_all(travel, trips[1..], blocks + [[trip]])
+  for bus, block in blocks {
+    if connection(travel, block[block.size - 1], trip) is none { continue }
+    var after = copy blocks
+    after[bus].push(trip)
+    other = least_cost_by_trying_all(travel, trips[1..], after)
+    if other < least { least = other }
+  }
+
+  least
+}
+
+// The library's assignment algorithm gives each trip a successor. If it can't follow, that stands
+// for one bus pulling in for the day and another pulling out.
+pub fn least_cost_by_assignment(travel: Travel, trips: [Trip]) -> Cost {
+  bus = 100_000_000
+  var costs = List<u32>()
+  for earlier in trips {
+    for later in trips {
+      apart = bus + pull_in(travel, earlier) + pull_out(travel, later)
+      costs.push(u32(connection(travel, earlier, later)?.driving else apart))
+    }
+  }
+
+  var total = 0
+  for row, column in graph.min_cost_assignment(trips.size, trips.size, costs) {
+    total += costs[row * trips.size + (column else panic("the table is square"))]
+  }
+
+  (total / bus, total % bus)
 }
