@@ -1,4 +1,5 @@
 // blocks TRIPS... [--deadheads FILE] [--layovers FILE] [--layover MINUTES]
+//   [--depot PLACE [--park-after MINUTES]]
 //
 // The command line, the files and the exit codes. No other module reaches the outside.
 import cli
@@ -7,11 +8,13 @@ import system
 import ./blocks { build_blocks }
 import ./clock
 import ./dead_ends { DeadEnd, dead_ends }
+import ./depot { missing_drive }
 import ./input { TripList }
 import ./layouts { are_deadheads_of, are_layovers_of, are_trips_of }
 import ./report { report }
 import ./rows { Mistake, Sheet }
-import ./timetable { Spelling, Timetable, Travel, Trip }
+import ./rules { has_depot_drives }
+import ./timetable { Depot, Spelling, Timetable, Travel, Trip }
 import ./workday { workday }
 
 // Chains one service day's trips into the fewest vehicle blocks. Each TRIPS file is CSV with the
@@ -21,12 +24,19 @@ data Options {
   deadheads: cli.File?,  // times for driving empty: CSV with from,to,minutes
   layovers: cli.File?,   // minimum pauses after a trip: CSV with place,minutes
   layover: Minutes = 0,  // the minimum pause at any other place
-}
+  depot: Text?,          // where buses start and end the day, with the least empty driving
+  park_after: Minutes?,  // send a bus to the depot if it would wait longer than this
+} where park_after is none or depot is not none, "--park-after needs --depot"
 
 type TripFiles = List<cli.File> where it.size > 0
 type Minutes = Int where 0 <= it <= clock.max_minutes
 
-Options is cli.Cli { trips as "TRIPS", layover as "--layover MINUTES" }
+Options is cli.Cli {
+  trips as "TRIPS",
+  layover as "--layover MINUTES",
+  depot as "--depot PLACE",
+  park_after as "--park-after MINUTES"
+}
 
 data Failure { exit_code: u8, message: Text } where exit_code != 0
 
@@ -43,9 +53,10 @@ spec fn are_groups_from(groups: [List<Trip>], files: [cli.File]) -> Bool {
   }
 }
 
-// The deadheads and layovers are those that the options name.
+// The deadheads, the layovers and the depot are those that the options name.
 spec fn is_travel_from(travel: Travel, options: Options) -> Bool {
   travel.default_layover == options.layover * 60
+    and is_depot_from(travel.depot, options)
     and (if options.deadheads is some(file) {
       any read_sheet(named) returned sheet {
         named == file and are_deadheads_of(travel.deadheads, sheet, sheet.rows)
@@ -59,6 +70,16 @@ spec fn is_travel_from(travel: Travel, options: Options) -> Bool {
       }
     } else {
       travel.layovers.is_empty()
+    }
+}
+
+spec fn is_depot_from(depot: Depot?, options: Options) -> Bool {
+  given = depot else return options.depot is none
+  options.depot == given.place
+    and if options.park_after is some(minutes) {
+      given.park_after == minutes * 60
+    } else {
+      given.park_after is none
     }
 }
 
@@ -108,7 +129,20 @@ fn read_travel(options: Options) -> Travel {
   var travel = Travel { default_layover: options.layover * 60 }
   if options.deadheads is some(file) { travel.deadheads = read_file(file, input.read_deadheads) }
   if options.layovers is some(file) { travel.layovers = read_file(file, input.read_layovers) }
+  if options.depot is some(place) {
+    travel.depot = Depot { place, park_after: options.park_after.map(minutes => minutes * 60) }
+  }
+
   travel
+}
+
+fn check_depot_drives(timetable: Timetable, travel: Travel) {
+  claim succeeds == has_depot_drives(timetable.trips, travel)
+  claim if fails Failure { exit_code, .. } { exit_code == 1 }
+
+  missing = missing_drive(timetable, travel) else return
+  drive = "from \"{missing.from}\" to \"{missing.to}\" (trip {timetable.trips[missing.trip].id})"
+  fail Failure { exit_code: 1, message: "no deadhead {drive}" }
 }
 
 // This is only a warning, since one file of deadheads may serve several timetables.
@@ -162,13 +196,14 @@ fn run(options: Options) {
     }
   }
 
-  // Nothing is printed if a file has a mistake or can't be read.
+  // Nothing is printed if a file has a mistake or can't be read, or the depot lacks a drive.
   claim never uses Stdout except [io.with_stdout]
   claim before io.with_stdout(_) {
     read_sheet never failed
       and TripList.read never failed
       and input.read_deadheads never failed
       and input.read_layovers never failed
+      and check_depot_drives never failed
   }
 
   // Nothing else stops a run, unless the output can't be written.
@@ -177,6 +212,7 @@ fn run(options: Options) {
       or TripList.read failed _
       or input.read_deadheads failed _
       or input.read_layovers failed _
+      or check_depot_drives failed _
       or io.with_stdout failed _
   }
 
@@ -185,6 +221,7 @@ fn run(options: Options) {
   warn_of_unknown(travel.unknown_places(timetable))
   for spellings in timetable.lookalike_places() { warn_of_lookalikes(spellings) }
   warn_of_dead_ends(timetable, dead_ends(timetable, travel))
+  check_depot_drives(timetable, travel)
   workdays = build_blocks(timetable, travel).map(block => workday(timetable, travel, block))
   io.with_stdout(add => add(report(workdays))) catch e {
     fail Failure { exit_code: 3, message: "the output is incomplete: {e.unquoted()}" }
