@@ -2,6 +2,7 @@
 part proofs/blocks
 
 import ./assignment { best_assignment }
+import ./certificate { is_best }
 import ./matching { Matching }
 import ./network { Network }
 import ./rules { can_follow, can_run, has_each_trip_once, is_schedule, times_run }
@@ -68,7 +69,12 @@ fn fewest_blocks(timetable: Timetable, travel: Travel) -> List<List<Size>> {
 
 fn blocks_from_depot(timetable: Timetable, travel: Travel) -> List<List<Size>> {
   drives = Drives.of(timetable, travel)
-  var blocks = chain(best_assignment(savings(timetable, travel, drives)).matching)
+  assignment = best_assignment(savings(timetable, travel, drives))
+  if not is_best(assignment, timetable, travel, drives) {
+    panic("the search ended with a schedule that couldn't be shown to be the best")
+  }
+
+  var blocks = chain(assignment.matching)
   blocks.sort_by_int(block => Int(timetable.trips[block[0]].start) - drives.pull_outs[block[0]])
   blocks
 }

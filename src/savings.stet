@@ -5,40 +5,53 @@ import ./clock { Seconds }
 import ./depot { pull_in, pull_out }
 import ./network { Network, first_departure }
 import ./rules { has_depot_drives, needed_pull_in, needed_pull_out }
-import ./timetable { Timetable, Travel }
+import ./timetable { Timetable, Travel, Trip }
 
-// Each trip's drives from and to the depot.
-pub data Drives { pull_outs: List<Seconds>, pull_ins: List<Seconds> }
+pub data Drives {
+  pull_outs: List<Seconds>,  // for each trip, the drive from the depot
+  pull_ins: List<Seconds>,   // and the one back
+  worth_of_bus: Int,         // more than all of those, so that no bus is added to save driving
+}
 
 pub fn Drives.of(timetable: Timetable, travel: Travel) -> Drives {
   proved require travel.depot is not none and has_depot_drives(timetable.trips, travel)
   claim result.are_for(timetable, travel)
 
-  Drives {
-    pull_outs: timetable.trips.map(trip => pull_out(travel, trip) else panic("it was checked")),
-    pull_ins: timetable.trips.map(trip => pull_in(travel, trip) else panic("it was checked")),
+  var drives = Drives { pull_outs: [], pull_ins: [], worth_of_bus: 1 }
+  for trip in timetable.trips {
+    (some(out), some(back)) =
+      (pull_out(travel, trip), pull_in(travel, trip)) else panic("the depot has every drive")
+    drives.pull_outs.push(out)
+    drives.pull_ins.push(back)
+    drives.worth_of_bus += Int(out) + back
   }
+
+  drives
 }
 
 pub spec fn Drives.are_for(self, timetable: Timetable, travel: Travel) -> Bool {
-  @pull_outs.size == timetable.trips.size
-    and @pull_ins.size == timetable.trips.size
-    and every at, trip in timetable.trips {
+  trips = timetable.trips
+  travel.depot is not none
+    and @pull_outs.size == trips.size
+    and @pull_ins.size == trips.size
+    and (every at, trip in trips {
       needed_pull_out(travel, trip) == @pull_outs[at]
         and needed_pull_in(travel, trip) == @pull_ins[at]
-    }
+    })
+    and @worth_of_bus > range_list(0, trips.size).sum(at => round_trip(at, trips, travel))
 }
 
-// A bus counts for more driving than any schedule has, so none is ever added to save driving.
-pub fn Drives.worth_of_bus(self) -> Int {
-  @pull_outs.sum(time => Int(time)) + @pull_ins.sum(time => Int(time)) + 1
+// The empty time of a trip that has a bus to itself.
+pub spec fn round_trip(at: Int, trips: [Trip], travel: Travel) -> Int {
+  trip = trips.get(at) else return 0
+  (needed_pull_out(travel, trip) else 0) + (needed_pull_in(travel, trip) else 0)
 }
 
 // The slots have every trip in the order that it would pull out, and then each place's departures.
 // The trips that can follow another through the depot are a span of those, and so are the ones that
 // its bus would go to directly at each place.
 pub fn savings(timetable: Timetable, travel: Travel, drives: Drives) -> Choices {
-  (trips, worth) = (timetable.trips[..], drives.worth_of_bus())
+  (trips, worth) = (timetable.trips[..], drives.worth_of_bus)
   leaves = List.filled_by(trips.size, trip => Int(trips[trip].start) - drives.pull_outs[trip])
   var slots = List<Size>.filled_by(trips.size, trip => trip)
   slots.sort_by_int(trip => leaves[trip])

@@ -15,7 +15,7 @@ test "the spans have just the trips that may follow, with what each would save" 
     for next, later in timetable.trips {
       apart = depot_model.pull_in(travel, earlier) + depot_model.pull_out(travel, later)
       made = depot_model.connection(travel, earlier, later)
-      expect found[next] == made.map(way => drives.worth_of_bus() + apart - way.driving)
+      expect found[next] == made.map(way => drives.worth_of_bus + apart - way.driving)
     }
   }
 }
