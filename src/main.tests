@@ -1,5 +1,6 @@
 // These tests run the real main on a simulated machine.
 import server/scenarios { CommandResult, run_command, start_command, write_file }
+import ./depot_model
 import ./model { Day }
 
 const trips: [u8] = embed "../example/trips.csv"
@@ -860,5 +861,110 @@ test "with a depot, the latest trips and the longest drives are scheduled" with 
       and outcome.stdout.starts_with(
         "Block 1: -1193046:28 to 2386092:56:15, 2 trips, 143,165,576 min empty\n"
       )
+  })
+}
+
+fn write_depot_day(listed: [Trip], travel: Travel) -> Text {
+  var rows = "trip,from,start,to,end\n", drives = "from,to,minutes\n", pauses = "place,minutes\n"
+  for trip in listed {
+    rows.add("{trip.id},{trip.from},{signed_time(trip.start)},{trip.to},{signed_time(trip.end)}\n")
+  }
+
+  for from, times in travel.deadheads {
+    for to, time in times { drives.add("{from},{to},{time / 60}\n") }
+  }
+
+  for place, time in travel.layovers { pauses.add("{place},{time / 60}\n") }
+  write_file("trips", rows)
+  write_file("deadheads", drives)
+  write_file("layovers", pauses)
+
+  given = depot_model.depot_of(travel)
+  parking = if given.park_after is some(time) { " --park-after {time / 60}" } else { "" }
+  "--layover {travel.default_layover / 60} --depot {given.place}{parking}"
+}
+
+fn signed_time(time: Int) -> Text {
+  (sign, size) = (if time < 0 { "-" } else { "" }, time.abs())
+  seconds = if size % 60 == 0 { "" } else { ":{(size % 60).zero_pad(2)}" }
+  "{sign}{(size / 3600).zero_pad(2)}:{(size / 60 % 60).zero_pad(2)}{seconds}"
+}
+
+// The report's line for this, with single spaces, or none if it takes no time and goes nowhere.
+fn depot_line(what: Str, from: Str, start: Int, to: Str, end: Int) -> Text? {
+  if start == end and from == to { return none }
+  seconds = if (end - start) % 60 == 0 { "" } else { " {(end - start) % 60} s" }
+  length = "{((end - start) / 60).with_commas()} min{seconds}"
+  place = if what is "layover" | "wait" | "parked" { "at {from}" } else { "{from} -> {to}" }
+  "{signed_time(start)} {signed_time(end)} {length} {what} {place}"
+}
+
+fn expected_depot_block(travel: Travel, number: Int, block: [Trip]) -> List<Text> {
+  yard = depot_model.depot_of(travel).place
+  (first, last) = (block[0], block[block.size - 1])
+  start = first.start - depot_model.pull_out(travel, first)
+  end = last.end + depot_model.pull_in(travel, last)
+  (_, empty) = depot_model.cost_of(travel, [copy block]) else panic("the block can't be run")
+  totals = "{block.size.with_noun("trip")}, {empty / 60} min empty"
+  var lines = List<Text?>()
+  lines.push("Block {number}: {signed_time(start)} to {signed_time(end)}, {totals}")
+  lines.push(depot_line("pull-out", yard, start, first.from, first.start))
+  for at, trip in block {
+    lines.push(depot_line("trip {trip.id}", trip.from, trip.start, trip.to, trip.end))
+    next = block.get(at + 1) else break
+    way = depot_model.connection(travel, trip, next) else panic("the block can't be run")
+    leaves = depot_model.end_of_layover(travel, trip)
+    lines.push(depot_line("layover", trip.to, trip.end, trip.to, leaves))
+    if way.is_through_depot {
+      arrives = leaves + depot_model.pull_in(travel, trip)
+      leaves_again = next.start - depot_model.pull_out(travel, next)
+      lines.push(depot_line("pull-in", trip.to, leaves, yard, arrives))
+      lines.push(depot_line("parked", yard, arrives, yard, leaves_again))
+      lines.push(depot_line("pull-out", yard, leaves_again, next.from, next.start))
+    } else {
+      lines.push(depot_line("empty run", trip.to, leaves, next.from, leaves + way.driving))
+      lines.push(depot_line("wait", next.from, leaves + way.driving, next.from, next.start))
+    }
+  }
+
+  lines.push(depot_line("pull-in", last.to, last.end, yard, end))
+  lines.filter_map(line => line)
+}
+
+// Here too, only the choice of which trips share a bus is taken from the output.
+test "any day with a depot gives the report that the model expects" (seed: u64) with scenarios {
+  (day, travel) = depot_model.random_day(seed, 8)
+  listed = day.trips.reversed()
+  scenarios.run(main, autostart: false, () => {
+    options = write_depot_day(listed, travel)
+    outcome = run_command("trips --deadheads deadheads --layovers layovers {options}")
+    expect outcome.exit_code == 0
+
+    printed = outcome.stdout.lines().map(line => line.words().list().join(" "))
+    var blocks = List<List<Trip>>()
+    for line in printed {
+      if line.starts_with("Block") { blocks.push([]) }
+      for trip in listed {
+        if line.contains(" trip {trip.id} ") { blocks[blocks.size - 1].push(trip) }
+      }
+    }
+
+    expect blocks.flat_map(block => block.map(trip => trip.id)).sorted()
+      == listed.map(trip => trip.id).sorted()
+    expect blocks
+      .map(block => {
+        position = listed.find(block[0]) else panic("it's one of those listed")
+        (block[0].start - depot_model.pull_out(travel, block[0]), block[0].start, position)
+      })
+      .is_sorted()
+
+    var expected = List<Text>()
+    for index, block in blocks {
+      expected += expected_depot_block(travel, index + 1, block) + [""]
+    }
+
+    (buses, empty) = depot_model.least_cost_by_trying_all(travel, day.trips)
+    totals = "8 trips, {(empty / 60).with_commas()} min empty"
+    expect printed == expected + ["Minimum fleet: {buses.with_noun("bus", "buses")} for {totals}"]
   })
 }
