@@ -1,12 +1,16 @@
 // Chains a timetable's trips into the fewest blocks, and with a depot, the least empty driving.
-part proofs/blocks
+part proofs/blocks, proofs/depot
 
-import ./assignment { best_assignment }
-import ./certificate { is_best }
+import ./assignment { Assignment, best_assignment }
+import ./certificate { is_balanced, is_best }
 import ./matching { Matching }
 import ./network { Network }
-import ./rules { can_follow, can_run, has_each_trip_once, is_schedule, times_run }
-import ./savings { Drives, savings }
+import ./rules {
+  can_follow, can_run, empty_time, empty_until_last_trip, has_depot_drives, has_each_trip_once,
+  has_least_empty_time, is_fewest, is_schedule, needed_pull_in, needed_pull_out, times_run,
+  total_empty_time,
+}
+import ./savings { Drives, round_trip, savings }
 import ./search { is_dead_end, is_freed, is_reached }
 import ./solver
 import ./timetable { Timetable, Travel, Trip }
@@ -14,12 +18,10 @@ import ./timetable { Timetable, Travel, Trip }
 // Each block is one bus's trips in order, as indexes in the timetable. Blocks are in the order that
 // they start.
 pub fn build_blocks(timetable: Timetable, travel: Travel) -> List<List<Size>> {
+  proved require has_depot_drives(timetable.trips, travel)
   claim is_schedule(result, timetable.trips, travel)
-
-  // No schedule has fewer blocks.
-  claim every other: List<List<Size>> {
-    if is_schedule(other, timetable.trips, travel) { result.size <= other.size }
-  }
+  claim is_fewest(result.size, timetable.trips, travel)
+  claim travel.depot is none or has_least_empty_time(result, timetable.trips, travel)
 
   // Whatever the rules say, no bus is on two trips at once.
   claim every block in result {
@@ -30,20 +32,20 @@ pub fn build_blocks(timetable: Timetable, travel: Travel) -> List<List<Size>> {
     }
   }
 
-  // Nor does a bus get to another place without a time for that drive.
+  // Nor does a bus get to another place without a time for that drive, or for both of the depot's.
   claim every block in result {
     every at in 1..block.size {
       from = timetable.trips[block[at - 1]].to
       to = timetable.trips[block[at]].from
-      from == to or (travel.deadheads.get(from) is some(times) and times.has(to))
+      has_time(travel, from, to)
+        or (travel.depot is some(depot)
+          and has_time(travel, from, depot.place)
+          and has_time(travel, depot.place, to))
     }
   }
 
   // No block is empty, and they're in the order that they start.
-  claim every block in result { block.size > 0 }
-  claim every at in 1..result.size {
-    timetable.trips[result[at - 1][0]].start <= timetable.trips[result[at][0]].start
-  }
+  claim is_in_order(result, timetable.trips, travel)
 
   blocks = if travel.depot is none {
     fewest_blocks(timetable, travel)
@@ -58,7 +60,31 @@ pub fn build_blocks(timetable: Timetable, travel: Travel) -> List<List<Size>> {
   blocks
 }
 
+spec fn has_time(travel: Travel, from: Text, to: Text) -> Bool {
+  from == to or (travel.deadheads.get(from) is some(times) and times.has(to))
+}
+
+// A block starts with its pull-out, if it has one. Those that tie are in the order of their first
+// trips.
+spec fn is_in_order(blocks: [List<Size>], trips: [Trip], travel: Travel) -> Bool {
+  (every block in blocks { block.size > 0 and block[0] < trips.size })
+    and every at in 1..blocks.size {
+      (a, b) = (blocks[at - 1][0], blocks[at][0])
+      (first, second) = (start_of_day(trips[a], travel), start_of_day(trips[b], travel))
+      first < second or (first == second and a < b)
+    }
+}
+
+spec fn start_of_day(trip: Trip, travel: Travel) -> Int {
+  Int(trip.start) - (needed_pull_out(travel, trip) else 0)
+}
+
 fn fewest_blocks(timetable: Timetable, travel: Travel) -> List<List<Size>> {
+  proved require travel.depot is none
+  claim is_schedule(result, timetable.trips, travel)
+    and is_in_order(result, timetable.trips, travel)
+  claim is_fewest(result.size, timetable.trips, travel)
+
   network = Network.of(timetable, travel)
   matching = solver.maximum_matching(network)
   blocks = chain(matching)
@@ -68,6 +94,12 @@ fn fewest_blocks(timetable: Timetable, travel: Travel) -> List<List<Size>> {
 }
 
 fn blocks_from_depot(timetable: Timetable, travel: Travel) -> List<List<Size>> {
+  proved require travel.depot is not none and has_depot_drives(timetable.trips, travel)
+  claim is_schedule(result, timetable.trips, travel)
+    and is_in_order(result, timetable.trips, travel)
+  claim is_fewest(result.size, timetable.trips, travel)
+  claim has_least_empty_time(result, timetable.trips, travel)
+
   drives = Drives.of(timetable, travel)
   assignment = best_assignment(savings(timetable, travel, drives))
   if not is_best(assignment, timetable, travel, drives) {
@@ -76,7 +108,29 @@ fn blocks_from_depot(timetable: Timetable, travel: Travel) -> List<List<Size>> {
 
   var blocks = chain(assignment.matching)
   blocks.sort_by_int(block => Int(timetable.trips[block[0]].start) - drives.pull_outs[block[0]])
+  proof is_cheapest(blocks, timetable.trips, travel, assignment, drives.worth_of_bus)
   blocks
+}
+
+// `--park-after` never changes the number of buses.
+pub proof fn parking_keeps_the_fleet(timetable: Timetable, one: Travel, other: Travel) {
+  require has_depot_drives(timetable.trips, one), has_depot_drives(timetable.trips, other)
+  require differ_only_in_parking(one, other)
+  claim if build_blocks(timetable, one) returns first
+      and build_blocks(timetable, other) returns second {
+    first.size == second.size
+  }
+
+  same_schedules(timetable.trips, one, other)
+}
+
+spec fn differ_only_in_parking(one: Travel, other: Travel) -> Bool {
+  identical(one.deadheads, other.deadheads)
+    and identical(one.layovers, other.layovers)
+    and one.default_layover == other.default_layover
+    and one.depot is some(first)
+    and other.depot is some(second)
+    and first.place == second.place
 }
 
 // Trips are in order of time, so each one's predecessor already has a block.

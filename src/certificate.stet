@@ -1,5 +1,5 @@
 // Checks that an assignment's profits and prices leave no connection that would be worth making.
-// proofs/certificate.stet shows that no schedule then has fewer buses, or as many and less driving.
+// proofs/depot.stet shows that no schedule then has fewer buses, or as many and less driving.
 // The check tries every pair of trips, so nothing about the savings or the search has to be
 // trusted.
 import ./assignment { Assignment }

@@ -87,9 +87,29 @@ pub spec fn empty_time(block: [Size], trips: [Trip], travel: Travel) -> Int {
   empty_until_last_trip(block, trips, travel) + (needed_pull_in(travel, last) else 0)
 }
 
+pub spec fn total_empty_time(blocks: [List<Size>], trips: [Trip], travel: Travel) -> Int {
+  blocks.sum(block => empty_time(block, trips, travel))
+}
+
 // Every trip is in exactly one block, and a bus can make each connection in its block.
 pub spec fn is_schedule(blocks: [List<Size>], trips: [Trip], travel: Travel) -> Bool {
   has_each_trip_once(blocks, trips.size) and every block in blocks { can_run(block, trips, travel) }
+}
+
+// No schedule has fewer blocks.
+pub spec fn is_fewest(count: Int, trips: [Trip], travel: Travel) -> Bool {
+  every other: List<List<Size>> {
+    if is_schedule(other, trips, travel) { count <= other.size }
+  }
+}
+
+// No schedule with as many blocks drives empty for less time.
+pub spec fn has_least_empty_time(blocks: [List<Size>], trips: [Trip], travel: Travel) -> Bool {
+  every other: List<List<Size>> {
+    if is_schedule(other, trips, travel) and other.size == blocks.size {
+      total_empty_time(blocks, trips, travel) <= total_empty_time(other, trips, travel)
+    }
+  }
 }
 
 pub spec fn has_each_trip_once(blocks: [List<Size>], trip_count: Int) -> Bool {

@@ -2,7 +2,10 @@
 // drives from and to the depot.
 import ./clock { Time }
 import ./depot { way_between }
-import ./rules { can_follow, can_run, empty_time, has_depot_drives, needed_drive, needed_layover }
+import ./rules {
+  can_follow, can_run, empty_between, empty_time, empty_until_last_trip, has_depot_drives,
+  needed_drive, needed_layover,
+}
 import ./timetable { Timetable, Travel, Trip }
 
 pub type Kind = trip(Text) | layover | empty | wait | pull_in | parked | pull_out
@@ -117,6 +120,10 @@ pub fn workday(timetable: Timetable, travel: Travel, block: [Size]) -> List<Acti
   var activities = List<Activity>()
   for at, index in block {
     invariant has_trips(activities, block[..at], timetable.trips)
+    invariant is_unbroken(activities)
+    invariant every activity in activities { is_as_given(activity, travel) }
+    invariant activities.sum(activity => activity.empty_time())
+      == empty_until_last_trip(block[..at], timetable.trips, travel)
     invariant every i in 1..activities.size {
       may_come_next(activities[i - 1], activities[i], travel)
     }
@@ -157,6 +164,10 @@ pub fn workday(timetable: Timetable, travel: Travel, block: [Size]) -> List<Acti
 fn between(earlier: Trip, later: Trip, travel: Travel) -> List<Activity> {
   proved require can_follow(travel, earlier, later)
   claim result.filter(activity => activity.kind is :trip(_)).is_empty()
+  claim result.sum(activity => activity.empty_time()) == empty_between(travel, earlier, later)
+  claim is_unbroken(result)
+  claim every activity in result { is_as_given(activity, travel) }
+  claim every at in 1..result.size { may_come_next(result[at - 1], result[at], travel) }
 
   leaves = earlier.end + travel.layover(earlier.to)
   var activities = List<Activity>()
