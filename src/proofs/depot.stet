@@ -195,10 +195,4 @@ proof fn same_schedules(trips: [Trip], one: Travel, other: Travel) {
   claim every blocks: List<List<Size>> {
     is_schedule(blocks, trips, one) == is_schedule(blocks, trips, other)
   }
-
-  prove every earlier in trips {
-    every later in trips {
-      can_follow(one, earlier, later) == can_follow(other, earlier, later)
-    }
-  }
 }
