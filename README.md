@@ -2,7 +2,7 @@
 
 How many buses does a timetable need? `blocks` chains one service day's trips into the fewest
 vehicle blocks, by maximum bipartite matching, and prints each block with its layovers, empty runs
-and waits.
+and waits. Given a depot, it also finds the least empty driving.
 
     stet release -o out/blocks
     out/blocks example/trips.csv --deadheads example/deadheads.csv --layovers example/layovers.csv --layover 5
@@ -45,8 +45,8 @@ columns may be in any order, and others are ignored.
 - A layover belongs to the place where a trip ends, and comes on top of any deadhead. Places that
   aren't listed get `--layover MINUTES`, or 0.
 - Names have to match exactly. You get a warning about any place that has a deadhead or a layover,
-  but no trip, and about trips' places that differ only in case, spacing, invisible characters or
-  how an accent is stored.
+  but no trip, unless it's the depot, and about trips' places that differ only in case, spacing,
+  invisible characters or how an accent is stored.
 
 After those warnings, on standard error, comes one for each place that nothing leads to or from,
 since it may be a typo that costs a bus:
@@ -69,14 +69,79 @@ A warning never changes the blocks, the report or the exit code. Some mistakes a
 - A file that was cut short can pass for a whole one, with a last deadhead of 20 minutes read as 2.
 - A trip after midnight has to be written as 24:10, not 0:10, which is taken as early in the day.
 
-The fleet is the minimum, but the empty running may not be. If the smallest fleet needs no empty
-runs, it gets none.
+Without a depot, the fleet is the minimum, but the empty running may not be. If the smallest fleet
+needs no empty runs, it gets none.
 
 The exit code is 1 for a mistake in a file, 2 for a wrong command line or a file that can't be read,
 and 3 if the output couldn't be written. A closed pipe, as with `| head`, gives 141.
 
-With a deadhead for every pair of places, a day of 20,000 trips among 200 places takes about a
-second. One of 100,000 trips takes 3 to 10 seconds, or up to half a minute among 1,000 places.
+With a deadhead for every pair of places and no depot, a day of 20,000 trips among 200 places takes
+about a second. One of 100,000 trips takes 3 to 10 seconds, or up to half a minute among 1,000
+places.
+
+## A depot
+
+With `--depot PLACE`, every bus starts and ends its day there. The schedule has the fewest buses,
+and among those that do, the least empty time: empty runs, pull-outs and pull-ins. A bus is never
+added to save driving. There's one depot, with no limit on its room.
+
+    out/blocks example/trips.csv --deadheads example/depot_deadheads.csv --layovers example/layovers.csv --layover 5 --depot Garage --park-after 60
+
+```
+Block 1: 05:50 to 07:45, 2 trips, 25 min empty
+  05:50  06:00  10 min  pull-out  Garage -> Central
+  06:00  06:40  40 min  trip 101  Central -> Airport
+  06:40  06:50  10 min  layover   at Airport
+  06:50  07:30  40 min  trip 102  Airport -> Central
+  07:30  07:45  15 min  pull-in   Central -> Garage
+
+Block 2: 05:50 to 25:25, 4 trips, 87 min empty
+  05:50  06:20   30 min  pull-out   Garage -> Harbor
+  06:20  07:00   40 min  trip 201   Harbor -> College
+  07:00  07:05    5 min  layover    at College
+  07:05  07:25   20 min  empty run  College -> Harbor
+  07:25  07:30    5 min  wait       at Harbor
+  07:30  08:10   40 min  trip 202   Harbor -> College
+  08:10  08:15    5 min  layover    at College
+  08:15  08:27   12 min  pull-in    College -> Garage
+  08:27  23:30  903 min  parked     at Garage
+  23:30  23:40   10 min  pull-out   Garage -> Central
+  23:40  24:20   40 min  trip N1    Central -> Airport
+  24:20  24:30   10 min  layover    at Airport
+  24:30  25:10   40 min  trip N2    Airport -> Central
+  25:10  25:25   15 min  pull-in    Central -> Garage
+
+Minimum fleet: 2 buses for 6 trips, 112 min empty
+```
+
+- A block's first pull-out arrives just as its first trip starts. Its last pull-in leaves as its
+  last trip ends, with no layover. Ten minutes before 0:00 is written `-00:10`.
+- Between two trips a bus takes its layover. Then it goes directly, or else it pulls in, is parked
+  and pulls out again. So the depot can join places that have no deadhead between them.
+- If only one way fits, the bus takes it, however long it then waits. If both fit, it goes through
+  the depot when that's strictly less driving, or when its `wait` would be strictly longer than
+  `--park-after MINUTES`, if given. That option needs `--depot`, and never changes the fleet.
+- Blocks are numbered by their heading's start, then by their first trip's start, and then as those
+  trips are listed.
+
+The depot's drives go in the deadheads file, and it may also be a terminal. There has to be a drive
+from it to every place where a trip starts, and to it from every place where one ends. Otherwise no
+blocks are printed, the exit code is 1, and the first that's missing is named after any warnings:
+
+    blocks: no deadhead from "Garage" to "Harbor" (trip 201)
+
+A depot takes longer, and the time grows with about the square of the number of trips. These were
+measured with every deadhead listed and `--park-after 60`:
+
+| Trips | Places | Time | Memory |
+|-:|-:|-:|-:|
+| 6,000 | 60 | 0.2 to 0.5 s | 17 MB |
+| 20,000 | 200 | 5 to 6 s | 170 MB |
+| 50,000 | 200 | 35 to 40 s | 430 MB |
+| 100,000 | 200 | 2 min 15 s | 820 MB |
+
+Of 24 kinds of day with 6,000 trips, none took over a second, with `--park-after` at 0, 60 or 400,
+or without it.
 
 ## How sure it is
 
@@ -100,15 +165,25 @@ quoted cell, and refusing a line that has a stray quote, are only tested.
 **Proved about the blocks** (src/blocks.stet against src/rules.stet):
 
 - Every trip is in exactly one block, and blocks are in the order that they start.
-- Each connection has time for the layover and the deadhead. No bus is on two trips at once, or goes
-  to another place without a travel time.
+- Each connection has time for the layover, and for the deadhead or both of the depot's drives. No
+  bus is on two trips at once, or goes to another place without a travel time.
 - No schedule that keeps those rules has fewer blocks. src/proofs/blocks.stet explains why.
+- With a depot, no schedule with as many blocks drives empty for less time, and `--park-after`
+  doesn't change their number. src/proofs/depot.stet explains why.
+
+With a depot, the connections, the fleet and the empty time are **checked on every run**. The search
+itself isn't proved. Its answer is tried against every pair of trips (src/certificate.stet), and
+what's proved is that an answer which passes keeps these rules. One that didn't would stop the
+program with an error, and no blocks would be printed. That it always passes is only tested.
 
 **Proved about what's printed** (src/workday.stet and src/report.stet):
 
 - A workday has just its block's trips, in order, with their own places and times. Between two trips
-  come the layover and the empty run, at the lengths that were given, and then any wait. Neither is
-  left out unless it takes no time. Each activity begins when and where the one before it ended.
+  comes the layover, and then the empty run and any wait, or the pull-in, any parking and the
+  pull-out. Layovers and drives have the lengths that were given, and none is left out unless it
+  takes no time. Each activity begins when and where the one before it ended.
+- With a depot, a workday begins and ends there, and its drives add up to the empty time that was
+  minimized. That its rows show the right way, where both ways drive as much, is only tested.
 - The report has each workday once, in order, and the fleet that it gives is the number of them.
 - The times in a block's heading, and in each row of its table, are written so that they mean the
   workday's own times, so 25:10 can't be written as 01:10. That proof stops at the table's cells.
@@ -125,14 +200,18 @@ quoted cell, and refusing a line that has a stray quote, are only tested.
 src/main.stet proves that the command joins these up: whatever it warns of, it builds the blocks
 from the files that its options name, prints their report and nothing else on standard output, and
 exits with 0. It only gives up on a wrong command line, a file that can't be read or has a mistake,
-or output that can't be written.
+a missing drive from or to the depot, or output that can't be written. src/depot.stet proves that
+a missing drive is found exactly if there is one, and that it's the earliest trip's, with its start
+before its end.
 
 **Only tested:** reading the command line; the text of a message, including the file and line that
 it shows, and which exit code goes with it; the report's trip ids, places, labels, lengths and
 totals; the other two warnings; carrying on when a warning can't be written; avoiding needless empty
-runs; speed; and that a run finishes without crashing. The tests compare fleets with an exhaustive
-search and with a textbook matching, compare whole reports and warnings with a model's on generated
-files, and run 100,000 trips whose minimum is known.
+runs without a depot; that blocks whose first trips start together stay in the order listed; speed;
+and that a run finishes without crashing. The tests compare fleets, and a depot's empty time, with
+an exhaustive search and with textbook algorithms, compare whole reports and warnings with a model's
+on generated files, run 100,000 trips whose minimum is known, and check every row for 6,000 trips
+from a depot.
 
-**Checked as it runs:** each round of matching saves a bus. If one didn't, the program would stop
-with an error and print no blocks.
+**Checked as it runs:** a depot's schedule, as above, and without a depot, that each round of
+matching saves a bus. If one didn't, the program would stop with an error and print no blocks.

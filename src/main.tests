@@ -5,6 +5,7 @@ import ./model { Day }
 
 const trips: [u8] = embed "../example/trips.csv"
 const deadheads: [u8] = embed "../example/deadheads.csv"
+const depot_deadheads: [u8] = embed "../example/depot_deadheads.csv"
 const layovers: [u8] = embed "../example/layovers.csv"
 const everything = "trips --deadheads deadheads --layovers layovers --layover 5"
 
@@ -46,6 +47,40 @@ test "the example's blocks" with scenarios {
 
     """
   with_example(() => { expect run_command(everything) == CommandResult { stdout } })
+}
+
+test "the example's blocks from a depot" with scenarios {
+  stdout = """
+    Block 1: 05:50 to 07:45, 2 trips, 25 min empty
+      05:50  06:00  10 min  pull-out  Garage -> Central
+      06:00  06:40  40 min  trip 101  Central -> Airport
+      06:40  06:50  10 min  layover   at Airport
+      06:50  07:30  40 min  trip 102  Airport -> Central
+      07:30  07:45  15 min  pull-in   Central -> Garage
+
+    Block 2: 05:50 to 25:25, 4 trips, 87 min empty
+      05:50  06:20   30 min  pull-out   Garage -> Harbor
+      06:20  07:00   40 min  trip 201   Harbor -> College
+      07:00  07:05    5 min  layover    at College
+      07:05  07:25   20 min  empty run  College -> Harbor
+      07:25  07:30    5 min  wait       at Harbor
+      07:30  08:10   40 min  trip 202   Harbor -> College
+      08:10  08:15    5 min  layover    at College
+      08:15  08:27   12 min  pull-in    College -> Garage
+      08:27  23:30  903 min  parked     at Garage
+      23:30  23:40   10 min  pull-out   Garage -> Central
+      23:40  24:20   40 min  trip N1    Central -> Airport
+      24:20  24:30   10 min  layover    at Airport
+      24:30  25:10   40 min  trip N2    Airport -> Central
+      25:10  25:25   15 min  pull-in    Central -> Garage
+
+    Minimum fleet: 2 buses for 6 trips, 112 min empty
+
+    """
+  with_example(() => {
+    write_file("deadheads", depot_deadheads)
+    expect run_command("{everything} --depot Garage --park-after 60") == CommandResult { stdout }
+  })
 }
 
 test "each option counts" with scenarios {
