@@ -140,8 +140,8 @@ measured with every deadhead listed and `--park-after 60`:
 | 50,000 | 200 | 35 to 40 s | 430 MB |
 | 100,000 | 200 | 2 min 15 s | 820 MB |
 
-Of 24 kinds of day with 6,000 trips, none took over a second, with `--park-after` at 0, 60 or 400,
-or without it.
+Of 24 kinds of day with 6,000 trips among 60 places, each with `--park-after` at 0, 60 and 400 and
+without it, the slowest took about a second.
 
 ## How sure it is
 
