@@ -2,7 +2,9 @@
 
 ## Open questions about the spec
 
-None.
+- How should `--am-pm` write a time from 24:00 on, or a pull-out before 0:00? The ticket doesn't
+  say, and a bare `1:10 am` for 25:10 would break rule 5. So for now these times also say their day:
+  25:10 is `1:10 am (+1 day)`, and -00:10 is `11:50 pm (-1 day)`. Does that wording suit the drivers?
 
 ## Rules that must always hold
 
@@ -19,6 +21,8 @@ None.
 9. With a depot, every bus starts and ends its day there, and has time for every layover and drive,
    each of which I gave.
 10. With a depot, no schedule with that many buses drives empty for less time.
+11. `--am-pm` changes only how the report's times are written. I get the same blocks in the same
+    order, with the same rows and totals. Without it, no time is on the twelve-hour clock.
 
 ## Other rules
 
@@ -55,3 +59,9 @@ None.
 - A missing drive from or to the depot stops the run with exit code 1, after the warnings. Only the
   first is named: the earliest trip's, and its start before its end.
 - The depot is left out of the warning "no trip starts or ends at", and of no other.
+- With `--am-pm`, a time in a heading or a row has an hour from 1 to 12 with no leading zero, the
+  minutes, the seconds unless they're 0, one space, and `am` or `pm`. Noon is `12:00 pm`, 0:00 is
+  `12:00 am`, and 24:00 is `12:00 am (+1 day)`.
+- The two columns of times are lined up on the right, each as wide as its longest time in that
+  block, counting any `(+1 day)`.
+- `4:35 pm` in a trip file is a mistake, even with `--am-pm`.
