@@ -1,5 +1,5 @@
-// Times in a service day, and lengths of time. Nothing here knows that a day has 24 hours, so
-// nothing can wrap around at midnight.
+// Times in a service day, and lengths of time. Only the twelve-hour clock knows that a day has 24
+// hours, and it says which day it means, so nothing wraps around at midnight.
 
 // A length of time, or a time counted from the midnight that begins the service day. The limit is
 // 136 years, which keeps every sum in range.
@@ -10,6 +10,7 @@ pub type Time = Int where -max_seconds <= it <= 2 * max_seconds
 
 const max_seconds = 0xffff_ffff
 pub const max_minutes = max_seconds / 60
+const seconds_per_day = 24 * 3600
 
 // What a time in a file means, as the claims state it. Any other text isn't a time.
 pub spec fn time_in(text: [u8]) -> Int? {
@@ -19,6 +20,26 @@ pub spec fn time_in(text: [u8]) -> Int? {
 // What a time in the report means. One with a minus sign is that long before 0:00.
 pub spec fn printed_time_in(text: [u8]) -> Int? {
   if text.size > 0 and text[0] == '-' { -(try seconds_in(text[1..])) } else { seconds_in(text) }
+}
+
+// What a time on the twelve-hour clock means, as in "4:35 pm" or "1:10 am (+1 day)". One that names
+// no day is from 0:00 to 23:59:59.
+spec fn twelve_hour_time_in(text: [u8]) -> Int? {
+  words = text.parts(' ')
+  if words.size != 2 and words.size != 4 { return none }
+  dial = try seconds_in(words[0])
+  if dial < 3600 or dial >= 13 * 3600 { return none }
+  if words[1] != "am" and words[1] != "pm" { return none }
+  hours = if words[1] == "pm" { 12 } else { 0 }
+  days = if words.size == 4 { try days_in(words[2], words[3]) } else { 0 }
+  (days * 24 + hours) * 3600 + dial % (12 * 3600)
+}
+
+// What the two words of "(+2 days)" or "(-1 day)" mean.
+spec fn days_in(count: [u8], unit: [u8]) -> Int? {
+  if count.size < 2 or count[0] != '(' or (unit != "day)" and unit != "days)") { return none }
+  days = try count[2..].parse_digits(10)
+  if count[1] == '+' { days } else if count[1] == '-' { -days } else { none }
 }
 
 // What H:MM or H:MM:SS means.
@@ -88,11 +109,28 @@ pub fn format_time(time: Time) -> Text {
   if time < 0 { "-{format_unsigned(-time)}" } else { format_unsigned(time) }
 }
 
-// Writes HH:MM, and adds :SS if the seconds aren't 0.
-fn format_unsigned(time: Size) -> Text {
+// 16:35 is "4:35 pm". A time from 24:00 on, or before 0:00, also says its day.
+pub fn format_twelve_hour(time: Time) -> Text {
+  // The text means this very time, so 25:10 can't be written as 01:10 is.
+  claim twelve_hour_time_in(result) == time
+
+  (days, time_of_day) = (time.floor_div(seconds_per_day), time.floor_mod(seconds_per_day))
+  hour = time_of_day / 3600
+  dial_hour = if hour % 12 == 0 { 12 } else { hour % 12 }
+  dial = format_unsigned(dial_hour * 3600 + time_of_day % 3600, hour_digits: 1)
+  text = if hour < 12 { "{dial} am" } else { "{dial} pm" }
+  if days == 0 { return text }
+
+  sign = if days > 0 { "+" } else { "-" }
+  unit = if days.abs() == 1 { "day" } else { "days" }
+  "{text} ({sign}{days.abs()} {unit})"
+}
+
+// Writes HH:MM or H:MM, and adds :SS if the seconds aren't 0.
+fn format_unsigned(time: Size, hour_digits: Size = 2) -> Text {
   claim seconds_in(result) == time
 
-  text = "{(time / 3600).zero_pad(2)}:{(time / 60 % 60).zero_pad(2)}"
+  text = "{(time / 3600).zero_pad(hour_digits)}:{(time / 60 % 60).zero_pad(2)}"
   if time % 60 == 0 { text } else { "{text}:{(time % 60).zero_pad(2)}" }
 }
 

@@ -20,6 +20,31 @@ test "a time before 0:00 gets a minus sign, and none is too early or too late to
   expect format_time(2 * max_seconds) == "2386092:56:30"
 }
 
+test "the twelve-hour clock runs from 12 to 11, twice" {
+  expect format_twelve_hour(0) == "12:00 am"
+  expect format_twelve_hour(600) == "12:10 am"
+  expect format_twelve_hour(21_900) == "6:05 am"
+  expect format_twelve_hour(43_199) == "11:59:59 am"
+  expect format_twelve_hour(43_200) == "12:00 pm"
+  expect format_twelve_hour(45_000) == "12:30 pm"
+  expect format_twelve_hour(59_700) == "4:35 pm"
+  expect format_twelve_hour(78_901) == "9:55:01 pm"
+  expect format_twelve_hour(86_399) == "11:59:59 pm"
+}
+
+test "on the twelve-hour clock, a time from 24:00 on or before 0:00 says its day" {
+  expect format_twelve_hour(86_400) == "12:00 am (+1 day)"
+  expect format_twelve_hour(90_600) == "1:10 am (+1 day)"
+  expect format_twelve_hour(172_799) == "11:59:59 pm (+1 day)"
+  expect format_twelve_hour(172_800) == "12:00 am (+2 days)"
+  expect format_twelve_hour(2 * max_seconds) == "12:56:30 pm (+99420 days)"
+  expect format_twelve_hour(-1) == "11:59:59 pm (-1 day)"
+  expect format_twelve_hour(-600) == "11:50 pm (-1 day)"
+  expect format_twelve_hour(-86_400) == "12:00 am (-1 day)"
+  expect format_twelve_hour(-86_401) == "11:59:59 pm (-2 days)"
+  expect format_twelve_hour(-max_seconds) == "5:31:45 pm (-49711 days)"
+}
+
 test "anything else isn't a time" {
   text = each(
     "",
@@ -34,6 +59,7 @@ test "anything else isn't a time" {
     "-1:00",
     "+6:05",
     "6:05pm",
+    "4:35 pm",
     "6.05",
     "1193047:00",
     "99999999999999999999:00",
