@@ -8,6 +8,9 @@ pub type Seconds = Int where 0 <= it <= max_seconds
 // A time in a bus's day. A drive from or to the depot can take it outside the trips' range.
 pub type Time = Int where -max_seconds <= it <= 2 * max_seconds
 
+// How the report writes its times: as 16:35, or as 4:35 pm.
+pub type Notation = service_day | twelve_hour
+
 const max_seconds = 0xffff_ffff
 pub const max_minutes = max_seconds / 60
 const seconds_per_day = 24 * 3600
@@ -17,8 +20,16 @@ pub spec fn time_in(text: [u8]) -> Int? {
   if seconds_in(text) is some(time) and time < 1 << 32 { time } else { none }
 }
 
-// What a time in the report means. One with a minus sign is that long before 0:00.
-pub spec fn printed_time_in(text: [u8]) -> Int? {
+// What a time in the report means.
+pub spec fn printed_time_in(text: [u8], notation: Notation) -> Int? {
+  match notation {
+    :service_day => service_day_time_in(text)
+    :twelve_hour => twelve_hour_time_in(text)
+  }
+}
+
+// A time with a minus sign is that long before 0:00.
+spec fn service_day_time_in(text: [u8]) -> Int? {
   if text.size > 0 and text[0] == '-' { -(try seconds_in(text[1..])) } else { seconds_in(text) }
 }
 
@@ -101,16 +112,25 @@ fn parse_sixtieths(text: Str) -> Sixtieths? {
 
 fn parse_number(text: Str) -> Seconds? { Seconds.of(try text.parse_digits(10)) }
 
+pub fn Notation.format(self, time: Time) -> Text {
+  claim printed_time_in(result, self) == time
+
+  match self {
+    :service_day => format_time(time)
+    :twelve_hour => format_twelve_hour(time)
+  }
+}
+
 // Ten minutes before 0:00 is -00:10.
-pub fn format_time(time: Time) -> Text {
+fn format_time(time: Time) -> Text {
   // The text means this very time, so 25:10 can't be written as 01:10.
-  claim printed_time_in(result) == time
+  claim service_day_time_in(result) == time
 
   if time < 0 { "-{format_unsigned(-time)}" } else { format_unsigned(time) }
 }
 
 // 16:35 is "4:35 pm". A time from 24:00 on, or before 0:00, also says its day.
-pub fn format_twelve_hour(time: Time) -> Text {
+fn format_twelve_hour(time: Time) -> Text {
   // The text means this very time, so 25:10 can't be written as 01:10 is.
   claim twelve_hour_time_in(result) == time
 

@@ -1,12 +1,12 @@
 // blocks TRIPS... [--deadheads FILE] [--layovers FILE] [--layover MINUTES]
-//   [--depot PLACE [--park-after MINUTES]]
+//   [--depot PLACE [--park-after MINUTES]] [--am-pm]
 //
 // The command line, the files and the exit codes. No other module reaches the outside.
 import cli
 import io
 import system
 import ./blocks { build_blocks }
-import ./clock
+import ./clock { Notation }
 import ./dead_ends { DeadEnd, dead_ends }
 import ./depot { missing_drive }
 import ./input { TripList }
@@ -26,6 +26,7 @@ data Options {
   layover: Minutes = 0,  // the minimum pause at any other place
   depot: Text?,          // where buses start and end the day, with the least empty driving
   park_after: Minutes?,  // send a bus to the depot if it would wait longer than this
+  am_pm: Bool,           // print 16:35 as 4:35 pm, and 25:10 as 1:10 am (+1 day)
 } where park_after is none or depot is not none, "--park-after needs --depot"
 
 type TripFiles = List<cli.File> where it.size > 0
@@ -177,11 +178,13 @@ fn run(options: Options) {
     are_trips_from(timetable.trips, options.trips) and is_travel_from(travel, options)
   }
 
-  // What's printed is the report of those blocks' workdays, and nothing else.
+  // What's printed is the report of those blocks' workdays, and nothing else. It's on the
+  // twelve-hour clock exactly if --am-pm was given.
   claim if succeeds {
     any build_blocks(timetable, travel) returned blocks {
-      any report(workdays) returned text {
+      any report(workdays, notation) returned text {
         io.printed() == text.bytes
+          and (notation is :twelve_hour) == options.am_pm
           and workdays.size == blocks.size
           and every at, block in blocks { workdays[at] == workday(timetable, travel, block) }
       }
@@ -223,7 +226,8 @@ fn run(options: Options) {
   warn_of_dead_ends(timetable, dead_ends(timetable, travel))
   check_depot_drives(timetable, travel)
   workdays = build_blocks(timetable, travel).map(block => workday(timetable, travel, block))
-  io.with_stdout(add => add(report(workdays))) catch e {
+  notation: Notation = if options.am_pm { :twelve_hour } else { :service_day }
+  io.with_stdout(add => add(report(workdays, notation))) catch e {
     fail Failure { exit_code: 3, message: "the output is incomplete: {e.unquoted()}" }
   }
 }

@@ -7,7 +7,7 @@ test "each block lists its activities, and the fleet comes last" {
     Activity { kind: :trip("8"), from: "Pier", start: 88_200, to: "Hub", end: 90_600 },
   ]
   short: List<Activity> = [Activity { kind: :trip("9"), from: "A", start: 30, to: "B", end: 120 }]
-  expect report([evening, short]) == """
+  expect report([evening, short], :service_day) == """
     Block 1: 23:00 to 25:10, 2 trips, 20 min empty
       23:00  23:50  50 min  trip 7     Hub -> Mill
       23:50  23:55   5 min  layover    at Mill
@@ -32,7 +32,7 @@ test "pull-outs and pull-ins are in the heading and the empty time, and parking 
     Activity { kind: :trip("8"), from: "Yard", start: 7200, to: "Hub", end: 9000 },
     Activity { kind: :pull_in, from: "Hub", start: 9000, to: "Yard", end: 9900 },
   ]
-  expect report([day]) == """
+  expect report([day], :service_day) == """
     Block 1: -00:10 to 02:45, 2 trips, 40 min empty
       -00:10  00:10  20 min  pull-out  Yard -> Hub
        00:10  00:50  40 min  trip 7    Hub -> Mill
@@ -46,10 +46,10 @@ test "pull-outs and pull-ins are in the heading and the empty time, and parking 
     """
 }
 
-expect report([]) == "Minimum fleet: 0 buses for 0 trips, 0 min empty\n"
+expect report([], :service_day) == "Minimum fleet: 0 buses for 0 trips, 0 min empty\n"
 
 test "a name can't break a line or control the terminal" {
   trip = Activity { kind: :trip("1\n2"), from: "\u{1b}[2J", start: 0, to: "B", end: 60 }
-  text = report([[trip]])
+  text = report([[trip]], :service_day)
   expect text.lines().size == 4 and not text.contains("\u{1b}")
 }

@@ -8,6 +8,7 @@ grep -qxF 'Block 1: 23:00 to 25:10, 2 trips, 0 min empty' out
 grep -qxF 'Minimum fleet: 1 bus for 2 trips, 0 min empty' out
 
 "$PROGRAM" --help | grep -q 'trip,from,start,to,end'
+"$PROGRAM" --help | grep -q -e '--am-pm .*4:35 pm'
 
 # Output that was lost isn't reported as a success.
 if [ -w /dev/full ]; then
