@@ -1145,3 +1145,106 @@ test "giving --am-pm twice is the same as giving it once" with scenarios {
     expect run_command("--am-pm trips --am-pm") == run_command("trips --am-pm")
   })
 }
+
+test "the example's blocks with am and pm, where 25:10 stays late in the day" with scenarios {
+  stdout = """
+    Block 1: 6:00 am to 1:10 am (+1 day), 4 trips, 0 min empty
+                6:00 am            6:40 am   40 min  trip 101  Central -> Airport
+                6:40 am            6:50 am   10 min  layover   at Airport
+                6:50 am            7:30 am   40 min  trip 102  Airport -> Central
+                7:30 am            7:35 am    5 min  layover   at Central
+                7:35 am           11:40 pm  965 min  wait      at Central
+               11:40 pm  12:20 am (+1 day)   40 min  trip N1   Central -> Airport
+      12:20 am (+1 day)  12:30 am (+1 day)   10 min  layover   at Airport
+      12:30 am (+1 day)   1:10 am (+1 day)   40 min  trip N2   Airport -> Central
+
+    Block 2: 6:20 am to 8:10 am, 2 trips, 20 min empty
+      6:20 am  7:00 am  40 min  trip 201   Harbor -> College
+      7:00 am  7:05 am   5 min  layover    at College
+      7:05 am  7:25 am  20 min  empty run  College -> Harbor
+      7:25 am  7:30 am   5 min  wait       at Harbor
+      7:30 am  8:10 am  40 min  trip 202   Harbor -> College
+
+    Minimum fleet: 2 buses for 6 trips, 20 min empty
+
+    """
+  with_example(() => {
+    expect run_command("{everything} --am-pm") == CommandResult { stdout }
+  })
+}
+
+test "with --am-pm, a pull-out before 0:00 can't be taken for one that evening" with scenarios {
+  stdout = """
+    Block 1: 11:50 pm (-1 day) to 1:10 am, 1 trip, 40 min empty
+      11:50 pm (-1 day)  12:10 am  20 min  pull-out  Garage -> A
+               12:10 am  12:50 am  40 min  trip owl  A -> A
+               12:50 am   1:10 am  20 min  pull-in   A -> Garage
+
+    Minimum fleet: 1 bus for 1 trip, 40 min empty
+
+    """
+  with_example(() => {
+    expect run_day("owl,A,0:10,A,0:50", "Garage,A,20\nA,Garage,20", "--depot Garage --am-pm")
+      == CommandResult { stdout }
+  })
+}
+
+// What --am-pm should make of a word of the usual report. Only a time has a colon inside it.
+fn word_with_am_pm(word: Str) -> Text {
+  if not word.trim_suffix(":").has(':') { return word }
+  if word.strip_suffix(",") is some(time) { return "{word_with_am_pm(time)}," }
+
+  parts = word.trim_prefix("-").split(':').map(part => part.to_int() else panic("not a time"))
+  size = parts[0] * 3600 + parts[1] * 60 + (parts.get(2) else 0)
+  var time = if word.starts_with("-") { -size } else { size }, days = 0
+  while time < 0 {
+    time += 86_400
+    days -= 1
+  }
+
+  while time >= 86_400 {
+    time -= 86_400
+    days += 1
+  }
+
+  half = if time < 43_200 { "am" } else { "pm" }
+  if time < 3600 { time += 43_200 } else if time >= 13 * 3600 { time -= 43_200 }
+  day = match days {
+    -1 => " (-1 day)"
+    0 => ""
+    1 => " (+1 day)"
+    else => " (+{days} days)"
+  }
+
+  "{signed_time(time).trim_prefix("0")} {half}{day}"
+}
+
+fn expect_only_times_to_change(arguments: Str) {
+  (usual, changed) = (run_command(arguments), run_command("{arguments} --am-pm"))
+  expect usual.exit_code == 0 and changed.exit_code == 0 and changed.stderr == usual.stderr
+  expect changed.stdout.lines().map(line => line.words().list().join(" "))
+    == usual.stdout.lines().map(line => line.words().map(word_with_am_pm).join(" "))
+}
+
+test "on any day, --am-pm changes only how the times are written" (
+  rules: Day,
+  seed: u64,
+  style: Style,
+) with scenarios {
+  scenarios.run(main, autostart: false, () => {
+    write_day(rules.with_random_trips(seed, each(2, 8)), style)
+    expect_only_times_to_change("one two --deadheads deadheads --layovers layovers")
+  })
+}
+
+// The days are also moved later, so that they cross noon, 24:00 and 48:00 as well as 0:00.
+test "on any day with a depot, --am-pm changes only how the times are written" (seed: u64)
+    with scenarios {
+  (day, travel) = depot_model.random_day(seed, 8)
+  shift = each(0, 11, 23, 47) * 3600
+  listed = day.trips.map(trip => Trip { ..trip, start: trip.start + shift, end: trip.end + shift })
+  scenarios.run(main, autostart: false, () => {
+    options = write_depot_day(listed, travel)
+    expect_only_times_to_change("trips --deadheads deadheads --layovers layovers {options}")
+  })
+}

@@ -40,3 +40,16 @@ $5 == "trip" {
   place = substr($9, 2) + 0; free = minutes($2)
 }
 END { exit bad || blocks != 4000 }' out
+
+# With --am-pm it's the same report, apart from how the times are written and lined up.
+"$PROGRAM" trips.csv --deadheads deadheads.csv --layover 5 --am-pm > am_pm
+awk '{
+  for (i = 1; i <= NF; i++) {
+    if ($i !~ /:[0-9]/) continue
+    hour = substr($i, 1, 2) + 0
+    after = (hour % 24 < 12 ? " am" : " pm") (hour < 24 ? "" : " (+1 day)")
+    $i = ((hour + 11) % 12 + 1) substr($i, 3, 3) after substr($i, 6)
+  }
+  print
+}' out > expected
+awk '{ $1 = $1; print }' am_pm | cmp expected -
