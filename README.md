@@ -143,6 +143,40 @@ measured with every deadhead listed and `--park-after 60`:
 Of 24 kinds of day with 6,000 trips among 60 places, each with `--park-after` at 0, 60 and 400 and
 without it, the slowest took about a second.
 
+## Times with am and pm
+
+With `--am-pm`, each heading and row is on the twelve-hour clock, with or without a depot.
+
+    out/blocks example/trips.csv --deadheads example/deadheads.csv --layovers example/layovers.csv --layover 5 --am-pm
+
+```
+Block 1: 6:00 am to 1:10 am (+1 day), 4 trips, 0 min empty
+            6:00 am            6:40 am   40 min  trip 101  Central -> Airport
+            6:40 am            6:50 am   10 min  layover   at Airport
+            6:50 am            7:30 am   40 min  trip 102  Airport -> Central
+            7:30 am            7:35 am    5 min  layover   at Central
+            7:35 am           11:40 pm  965 min  wait      at Central
+           11:40 pm  12:20 am (+1 day)   40 min  trip N1   Central -> Airport
+  12:20 am (+1 day)  12:30 am (+1 day)   10 min  layover   at Airport
+  12:30 am (+1 day)   1:10 am (+1 day)   40 min  trip N2   Airport -> Central
+
+Block 2: 6:20 am to 8:10 am, 2 trips, 20 min empty
+  6:20 am  7:00 am  40 min  trip 201   Harbor -> College
+  7:00 am  7:05 am   5 min  layover    at College
+  7:05 am  7:25 am  20 min  empty run  College -> Harbor
+  7:25 am  7:30 am   5 min  wait       at Harbor
+  7:30 am  8:10 am  40 min  trip 202   Harbor -> College
+
+Minimum fleet: 2 buses for 6 trips, 20 min empty
+```
+
+- 16:35 is `4:35 pm`, 21:55:01 is `9:55:01 pm`, noon is `12:00 pm` and 00:10 is `12:10 am`.
+- A time from 24:00 on also says its day, so that it can't be taken for that morning: 25:10 is
+  `1:10 am (+1 day)`, and 49:10 is `1:10 am (+2 days)`. A pull-out ten minutes before 0:00 is
+  `11:50 pm (-1 day)`.
+- The blocks, rows, lengths, totals, warnings and messages stay the same. So do the files: `4:35 pm`
+  in a trip file is still a mistake.
+
 ## How sure it is
 
 The proofs are about runs that finish, and they trust Stet's compiler and libraries.
@@ -186,8 +220,9 @@ program with an error, and no blocks would be printed. That it always passes is 
   minimized. That its rows show the right way, where both ways drive as much, is only tested.
 - The report has each workday once, in order, and the fleet that it gives is the number of them.
 - The times in a block's heading, and in each row of its table, are written so that they mean the
-  workday's own times, so 25:10 can't be written as 01:10. That proof stops at the table's cells.
-  Lining them up is left to a library, and is only tested.
+  workday's own times, so 25:10 can't be written as 01:10, or with `--am-pm` as a bare `1:10 am`.
+  That proof stops at the table's cells. Lining them up is left to a library, and is only tested.
+  So is spelling that doesn't change a time's meaning, such as a leading zero or seconds of `:00`.
 
 **Proved about places that nothing leads to or from** (src/dead_ends.stet against src/rules.stet):
 
@@ -199,7 +234,8 @@ program with an error, and no blocks would be printed. That it always passes is 
 
 src/main.stet proves that the command joins these up: whatever it warns of, it builds the blocks
 from the files that its options name, prints their report and nothing else on standard output, and
-exits with 0. It only gives up on a wrong command line, a file that can't be read or has a mistake,
+exits with 0. The report is on the twelve-hour clock exactly if `--am-pm` is among those options.
+The command only gives up on a wrong command line, a file that can't be read or has a mistake,
 a missing drive from or to the depot, or output that can't be written. src/depot.stet proves that
 a missing drive is found exactly if there is one, and that it's the earliest trip's, with its start
 before its end.
@@ -207,7 +243,8 @@ before its end.
 **Only tested:** reading the command line; the text of a message, including the file and line that
 it shows, and which exit code goes with it; the report's trip ids, places, labels, lengths and
 totals; the other two warnings; carrying on when a warning can't be written; avoiding needless empty
-runs without a depot; that blocks whose first trips start together stay in the order listed; speed;
+runs without a depot; that blocks whose first trips start together stay in the order listed; that
+two runs with and without `--am-pm` differ only in how their times are written and lined up; speed;
 and that a run finishes without crashing. The tests compare fleets, and a depot's empty time, with
 an exhaustive search and with textbook algorithms, compare whole reports and warnings with a model's
 on generated files, run 100,000 trips whose minimum is known, and check every row for 6,000 trips
