@@ -202,13 +202,17 @@ quoted cell, and refusing a line that has a stray quote, are only tested.
 - Each connection has time for the layover, and for the deadhead or both of the depot's drives. No
   bus is on two trips at once, or goes to another place without a travel time.
 - No schedule that keeps those rules has fewer blocks. src/proofs/blocks.stet explains why.
-- With a depot, no schedule with as many blocks drives empty for less time, and `--park-after`
-  doesn't change their number. src/proofs/depot.stet explains why.
+- With a depot, no schedule that has as many blocks, and keeps the same rule for parking, drives
+  empty for less time. src/proofs/depot.stet explains why.
+- `--park-after` doesn't change the number of blocks. It can add empty driving: the example above
+  has 112 minutes with it, and 87 without.
 
 With a depot, the connections, the fleet and the empty time are **checked on every run**. The search
 itself isn't proved. Its answer is tried against every pair of trips (src/certificate.stet), and
 what's proved is that an answer which passes keeps these rules. One that didn't would stop the
 program with an error, and no blocks would be printed. That it always passes is only tested.
+Without a depot, the program checks that each round of matching saves a bus, and would stop in the
+same way if one didn't.
 
 **Proved about what's printed** (src/workday.stet and src/report.stet):
 
@@ -217,7 +221,8 @@ program with an error, and no blocks would be printed. That it always passes is 
   pull-out. Layovers and drives have the lengths that were given, and none is left out unless it
   takes no time. Each activity begins when and where the one before it ended.
 - With a depot, a workday begins and ends there, and its drives add up to the empty time that was
-  minimized. That its rows show the right way, where both ways drive as much, is only tested.
+  minimized. Where going directly and going through the depot take the same driving, which of the
+  two the rows show is only tested.
 - The report has each workday once, in order, and the fleet that it gives is the number of them.
 - The times in a block's heading, and in each row of its table, are written so that they mean the
   workday's own times, so 25:10 can't be written as 01:10, or with `--am-pm` as a bare `1:10 am`.
@@ -226,29 +231,35 @@ program with an error, and no blocks would be printed. That it always passes is 
 
 **Proved about places that nothing leads to or from** (src/dead_ends.stet against src/rules.stet):
 
-- Every such place is found, once, and no other. Each has a trip that starts no later than any of its
-  others, and they're in the order of those trips, with a trip's start before its end.
+- Every such place is found, once, and no other. Each comes with its earliest trip, and they're in
+  the order of those trips, with a trip's start before its end.
 - No connection that a bus could make between two trips begins or ends at such a place.
 - The command logs as many lines for them as there are places (src/main.stet). What each line says is
-  only tested, and so is that trips that start together stay in the order listed.
+  only tested.
 
-src/main.stet proves that the command joins these up: whatever it warns of, it builds the blocks
-from the files that its options name, prints their report and nothing else on standard output, and
-exits with 0. The report is on the twelve-hour clock exactly if `--am-pm` is among those options.
-The command only gives up on a wrong command line, a file that can't be read or has a mistake,
-a missing drive from or to the depot, or output that can't be written. src/depot.stet proves that
-a missing drive is found exactly if there is one, and that it's the earliest trip's, with its start
-before its end.
+**Proved about the command** (src/main.stet and src/depot.stet):
 
-**Only tested:** reading the command line; the text of a message, including the file and line that
-it shows, and which exit code goes with it; the report's trip ids, places, labels, lengths and
-totals; the other two warnings; carrying on when a warning can't be written; avoiding needless empty
-runs without a depot; that blocks whose first trips start together stay in the order listed; that
-two runs with and without `--am-pm` differ only in how their times are written and lined up; speed;
-and that a run finishes without crashing. The tests compare fleets, and a depot's empty time, with
-an exhaustive search and with textbook algorithms, compare whole reports and warnings with a model's
-on generated files, run 100,000 trips whose minimum is known, and check every row for 6,000 trips
-from a depot.
+- Whatever it warns of, it builds the blocks from the files that its options name, prints their
+  report and nothing else on standard output, and exits with 0.
+- It only gives up on a wrong command line, a file that can't be read or has a mistake, a missing
+  drive from or to the depot, or output that can't be written.
+- A missing drive is found exactly if there is one. It's the earliest trip's, with its start before
+  its end.
+- The report is on the twelve-hour clock exactly if `--am-pm` is among the options.
 
-**Checked as it runs:** a depot's schedule, as above, and without a depot, that each round of
-matching saves a bus. If one didn't, the program would stop with an error and print no blocks.
+**Only tested:**
+
+- Reading the command line.
+- That trips which start together stay in the order listed. That breaks ties in the order of the
+  blocks, in the warnings, and in which missing drive is named.
+- The report's trip ids, places, labels, lengths and totals.
+- The text of a message, including the file and line that it shows, and which exit code goes with it.
+- The warnings of places that have no trip or that look alike, and carrying on when a warning can't
+  be written.
+- Avoiding needless empty runs without a depot.
+- That runs with and without `--am-pm` differ only in how their times are written and lined up.
+- Speed, and that a run finishes without crashing.
+
+The tests compare fleets, and a depot's empty time, with an exhaustive search and with textbook
+algorithms. They also compare whole reports and warnings with a model's on generated files, run
+100,000 trips whose minimum is known, and check every row for 6,000 trips from a depot.
