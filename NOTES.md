@@ -2,9 +2,7 @@
 
 ## Open questions about the spec
 
-- How should `--am-pm` write a time from 24:00 on, or a pull-out before 0:00? The ticket doesn't
-  say, and a bare `1:10 am` for 25:10 would break rule 5. So for now these times also say their day:
-  25:10 is `1:10 am (+1 day)`, and -00:10 is `11:50 pm (-1 day)`. Does that wording suit the drivers?
+None.
 
 ## Rules that must always hold
 
