@@ -1140,9 +1140,11 @@ test "4:35 pm in a trip file is the same mistake with or without --am-pm" with s
   })
 }
 
-test "giving --am-pm twice is the same as giving it once" with scenarios {
+test "giving --am-pm twice is a wrong command line" with scenarios {
+  stderr = "blocks: --am-pm was given twice (see --help)\n"
   with_example(() => {
-    expect run_command("--am-pm trips --am-pm") == run_command("trips --am-pm")
+    write_file("trips", "trip,from,start,to,end\n1,A,6:00,A,6:30\n")
+    expect run_command("trips --am-pm --am-pm") == CommandResult { exit_code: 2, stderr }
   })
 }
 
