@@ -417,6 +417,35 @@ test "a wrong command line or a file that can't be read exits with 2" with scena
   })
 }
 
+// The options come from the help, so one that's added later is tried too.
+test "no option can be given twice, and the help doesn't say that one can" with scenarios {
+  with_example(() => {
+    help = run_command("--help").stdout
+    lines = help.lines().filter(line => line.starts_with("  --"))
+    expect lines.size >= 6 and not help.contains("repeat")
+    for line in lines {
+      (name, value) = line.trim().cut_text("  ").0.cut(' ')
+      (apart, joined) = if value is none { ("", "") } else { (" 5", "=5") }
+      stderr = "blocks: {name} was given twice (see --help)\n"
+      for arguments in [
+        "trips {name}{apart} {name}{apart}",
+        "{name}{joined} trips {name}{apart}",
+        "{name}{apart} {name}{joined} {name}{joined} -- missing",
+      ] {
+        expect run_command(arguments) == CommandResult { exit_code: 2, stderr }
+      }
+    }
+  })
+}
+
+test "a file or a depot that's named like an option doesn't repeat it" with scenarios {
+  with_example(() => {
+    write_file("--am-pm", "trip,from,start,to,end\n1,--am-pm,6:00,--am-pm,6:30\n")
+    expect fleet("--am-pm --depot=--am-pm -- --am-pm")
+      == "Minimum fleet: 1 bus for 1 trip, 0 min empty"
+  })
+}
+
 test "a damaged file is either scheduled or refused" (position: u16, byte: u8?) with scenarios {
   var damaged = copy trips
   at = Int(position) % damaged.size
