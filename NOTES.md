@@ -36,8 +36,9 @@ None.
   and then on the earliest line.
 - A connection that fits to the second is allowed.
 - A trip's id, a deadhead's pair of places and a layover's place may each be listed only once, even
-  with the same values. Trip ids are shared by all the trip files. An option that takes a value may
-  be given only once. A second `--am-pm` changes nothing.
+  with the same values. Trip ids are shared by all the trip files.
+- An option may be given only once, even `--am-pm`. A second one is a wrong command line:
+  `blocks: --am-pm was given twice (see --help)`.
 - Deadheads and layovers are whole minutes. They and the times can't exceed 2^32 - 1 seconds,
   though a pull-in may end later than that.
 - Spaces around a cell, the case of a heading, and rows with nothing in them are ignored.

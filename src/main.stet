@@ -232,10 +232,38 @@ fn run(options: Options) {
   }
 }
 
+// The first option that's there twice, in a command line that cli has accepted. So no value looks
+// like an option, and all that follows `--` is a file.
+fn repeated_option(arguments: [system.Setting]) -> Text? {
+  var seen = Set<Text>()
+  for argument in arguments {
+    if argument == "--" { break }
+    if argument.starts_with("--") and not seen.add(argument) { return "{argument}" }
+  }
+
+  none
+}
+
+fn read_options() -> Options {
+  claim if succeeds {
+    any cli.read<Options>(_, _, _, _, _) returned given { identical(result, given) }
+  }
+
+  claim fails == (cli.read failed _ or repeated_option returned some(_))
+
+  // A second --deadheads would otherwise replace the first without a word.
+  options = cli.read<Options>("blocks", reject_repeats: true)
+
+  // That still lets a flag be repeated. Counting its uses in a List would make the help say that it
+  // can be.
+  name = repeated_option(Env.args()) else return options
+  fail cli.invalid("blocks", "{system.unquoted_line(name)} was given twice")
+}
+
 fn main() -> u8 {
   // A valid command line is run as it was given, and exits with 0 unless the run stopped.
-  claim cli.read called
-  claim after cli.read(_, _, _, _, _) returned _ { run called }
+  claim read_options called and cli.read called
+  claim after read_options() returned _ { run called }
   claim before run(used) {
     any cli.read<Options>(_, _, _, _, _) returned given { identical(used, given) }
   }
@@ -246,8 +274,7 @@ fn main() -> u8 {
   // Apart from the help, only the run prints.
   claim never uses Stdout except [run, cli.read, cli.report]
 
-  // A second --deadheads would otherwise replace the first without a word.
-  options = cli.read<Options>("blocks", reject_repeats: true) catch e { return cli.report(e) }
+  options = read_options() catch e { return cli.report(e) }
   run(options) catch e {
     return io.report(e.exit_code, "blocks: {system.unquoted_line(e.message)}")
   }
