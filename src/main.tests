@@ -123,6 +123,58 @@ test "two places that look the same get a warning, and stay apart" with scenario
   })
 }
 
+test "a missing space, a Turkish capital or a control character gets that warning too"
+    with scenarios {
+  (usual, other) = each(("Bay 1", "Bay1"), ("Kadıköy", "KADIKÖY"), ("Bay", "Bay\u{7f}"))
+  (printed, logged) = (other.replace("\u{7f}", "\u{fffd}"), other.replace("\u{7f}", `\x7f`))
+  rows = """
+    1,{usual},6:00,Zoo,6:30
+    2,Zoo,6:30,{usual},7:00
+    3,{other},7:10,Zoo,7:40
+    4,Zoo,7:40,{other},8:10
+    """
+  stdout = """
+    Block 1: 06:00 to 07:00, 2 trips, 0 min empty
+      06:00  06:30  30 min  trip 1  {usual} -> Zoo
+      06:30  07:00  30 min  trip 2  Zoo -> {usual}
+
+    Block 2: 07:10 to 08:10, 2 trips, 0 min empty
+      07:10  07:40  30 min  trip 3  {printed} -> Zoo
+      07:40  08:10  30 min  trip 4  Zoo -> {printed}
+
+    Minimum fleet: 2 buses for 4 trips, 0 min empty
+
+    """
+  places = "\"{usual}\" (trip 1), \"{logged}\" (trip 3)"
+  stderr = "blocks: warning: these look alike, but count as different places: {places}\n"
+  with_example(() => {
+    expect run_day(rows, "", "") == CommandResult { stdout, stderr }
+  })
+}
+
+test "three spellings of a place share one warning" with scenarios {
+  (a, b, c) = each(("Main/5th", "Main / 5th", "MAIN/ 5TH"), ("Şişli", "ŞİŞLİ", "ŞIŞLI"))
+  rows = "1,{a},6:00,{a},6:30\n2,{b},7:00,{b},7:30\n3,{c},8:00,{c},8:30\n"
+  stdout = """
+    Block 1: 06:00 to 06:30, 1 trip, 0 min empty
+      06:00  06:30  30 min  trip 1  {a} -> {a}
+
+    Block 2: 07:00 to 07:30, 1 trip, 0 min empty
+      07:00  07:30  30 min  trip 2  {b} -> {b}
+
+    Block 3: 08:00 to 08:30, 1 trip, 0 min empty
+      08:00  08:30  30 min  trip 3  {c} -> {c}
+
+    Minimum fleet: 3 buses for 3 trips, 0 min empty
+
+    """
+  places = "\"{a}\" (trip 1), \"{b}\" (trip 2), \"{c}\" (trip 3)"
+  stderr = "blocks: warning: these look alike, but count as different places: {places}\n"
+  with_example(() => {
+    expect run_day(rows, "", "") == CommandResult { stdout, stderr }
+  })
+}
+
 // Each of these is easily taken for the first.
 const spellings: List<Text> = [
   "Caf\u{e9} Row",
