@@ -21,6 +21,8 @@ None.
 10. With a depot, no schedule with that many buses drives empty for less time.
 11. `--am-pm` changes only how the report's times are written. I get the same blocks in the same
     order, with the same rows and totals. Without it, no time is on the twelve-hour clock.
+12. Trips' places that differ only in case, spacing, invisible characters or how an accent is stored
+    always get the warning that they look alike.
 
 ## Other rules
 
@@ -29,6 +31,9 @@ None.
 - A trip that takes no time is refused. So is a cell with a line break, even in an ignored column.
 - Deadheads are one-way, and aren't chained, except for a pull-in and a pull-out through the depot.
 - Names have to match exactly, and so does the one after `--depot`.
+- For the warning of places that look alike, a character is invisible if Unicode calls it white
+  space, a control (Cc) or default ignorable. A combining dot on top of any of the four i's is
+  disregarded, since that's one way to store `İ`. On another letter, as in `ż`, it's an accent.
 - A file needn't end with a line break.
 - 0:10 is early in the day, with no warning.
 - Without a depot, the command needn't find the least empty running.

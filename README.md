@@ -45,8 +45,11 @@ columns may be in any order, and others are ignored.
 - A layover belongs to the place where a trip ends, and comes on top of any deadhead. Places that
   aren't listed get `--layover MINUTES`, or 0.
 - Names have to match exactly. You get a warning about any place that has a deadhead or a layover,
-  but no trip, unless it's the depot, and about trips' places that differ only in case, spacing,
-  invisible characters or how an accent is stored.
+  but no trip, unless it's the depot.
+- You also get one about trips' places that differ only in case, spacing, invisible characters or
+  how an accent is stored. It disregards all spaces and control characters, and counts `I`, `i`, `İ`
+  and `ı` as one letter. Other accents and punctuation tell names apart, so `Pena` and `Peña` get no
+  warning, and nor do `Bay 1` and `Bay-1`.
 
 After those warnings, on standard error, comes one for each place that nothing leads to or from,
 since it may be a typo that costs a bus:

@@ -37,14 +37,38 @@ pub fn Timetable.lookalike_places(self) -> List<List<Spelling>> {
   spellings.group_by(spelling => look_of(spelling.place)).values().filter(group => group.size > 1)
 }
 
-// A name without its case, its spacing, its invisible characters or the way its accents are stored.
+// A name without its case, its spaces, its invisible characters or the way its accents are stored.
 fn look_of(name: Str) -> Text {
   var visible = ""
   for char in name.chars {
-    if not unicode.is_default_ignorable(char) { visible.push_char(char) }
+    if not is_blank(char) { visible.push_char(char) }
   }
 
-  unicode.name_key(unicode.words(visible).join(" "))
+  with_plain_i(unicode.name_key(visible))
+}
+
+fn is_blank(char: Char) -> Bool {
+  char.is_space() or unicode.category(char) is :control or unicode.is_default_ignorable(char)
+}
+
+const dot_above: Char = '\u{307}'
+
+// Turkish pairs i with İ, and ı with I. A name's key keeps ı, and has İ as an i with a dot above.
+// This makes both of them a plain i, with any other accents that they have.
+fn with_plain_i(key: Str) -> Text {
+  var plain = "", is_above_i = false
+  for char in unicode.nfd(key.replace("ı", "i")).chars {
+    if is_above_i and char == dot_above { continue }
+    plain.push_char(char)
+    is_above_i = char == 'i' or (is_above_i and is_stored_before_dot(char))
+  }
+
+  plain
+}
+
+// NFD puts some accents, such as those below a letter, between it and its dot.
+fn is_stored_before_dot(char: Char) -> Bool {
+  not unicode.nfd("{dot_above}{char}").starts_with("{dot_above}")
 }
 
 // Where every bus starts and ends its day. A bus that would wait longer than `park_after` between
