@@ -708,6 +708,50 @@ fn run_day(trip_rows: Str, drive_rows: Str, options: Str) -> CommandResult {
   run_command("trips --deadheads deadheads {options}")
 }
 
+test "a deadhead that takes time isn't driven if those of 0 minutes are enough" with scenarios {
+  rows = "1,X,6:00,A,7:00\n2,X,6:00,B,7:01\n3,A,7:30,X,8:00\n4,C,7:30,X,8:00\n"
+  stdout = """
+    Block 1: 06:00 to 08:00, 2 trips, 0 min empty
+      06:00  07:00  60 min  trip 1     X -> A
+      07:00  07:00   0 min  empty run  A -> C
+      07:00  07:30  30 min  wait       at C
+      07:30  08:00  30 min  trip 4     C -> X
+
+    Block 2: 06:00 to 08:00, 2 trips, 0 min empty
+      06:00  07:01  61 min  trip 2     X -> B
+      07:01  07:01   0 min  empty run  B -> A
+      07:01  07:30  29 min  wait       at A
+      07:30  08:00  30 min  trip 3     A -> X
+
+    Minimum fleet: 2 buses for 4 trips, 0 min empty
+
+    """
+  with_example(() => {
+    expect run_day(rows, "B,A,0\nA,C,0\nB,C,10\n", "") == CommandResult { stdout }
+  })
+}
+
+test "a deadhead of 0 minutes isn't driven if no bus has to move" with scenarios {
+  rows = "1,X,6:00,A,7:00\n2,X,6:00,B,7:01\n3,A,7:30,X,8:00\n4,B,7:31,X,8:00\n"
+  stdout = """
+    Block 1: 06:00 to 08:00, 2 trips, 0 min empty
+      06:00  07:00  60 min  trip 1  X -> A
+      07:00  07:30  30 min  wait    at A
+      07:30  08:00  30 min  trip 3  A -> X
+
+    Block 2: 06:00 to 08:00, 2 trips, 0 min empty
+      06:00  07:01  61 min  trip 2  X -> B
+      07:01  07:31  30 min  wait    at B
+      07:31  08:00  29 min  trip 4  B -> X
+
+    Minimum fleet: 2 buses for 4 trips, 0 min empty
+
+    """
+  with_example(() => {
+    expect run_day(rows, "B,A,0\nA,B,0\n", "") == CommandResult { stdout }
+  })
+}
+
 test "each block pulls out and pulls in, and they're numbered by their pull-outs" with scenarios {
   rows = """
     101,Central,6:00,Airport,6:40
