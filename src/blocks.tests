@@ -1,3 +1,4 @@
+import random
 import ./clock
 import ./depot_model
 import ./model { Day }
@@ -75,6 +76,31 @@ test "no bus drives empty if the fleet is as small without that" (rules: Day, se
   })
 
   expect has_empty_run == (blocks.size < staying.fleet_by_trying_all())
+}
+
+// Few days give a bus the chance to drive for nothing, so each seed draws many, with half of their
+// deadheads at 0 minutes.
+test "no time is spent driving empty if the fleet is as small without that" (
+  rules: Day,
+  seed: u64,
+) {
+  var rng = random.new(seed)
+  for _ in 0..20 {
+    var day = rules.with_random_trips(u64(rng.below(1 << 32)), 8)
+    for from in 0..3 {
+      for to in 0..3 {
+        if rng.below(2) == 0 { day.deadheads[from][to] = 0 }
+      }
+    }
+
+    timetable = day.timetable()
+    blocks = build_blocks(timetable, day.travel())
+    drives = blocks.any(block => any at in 1..block.size {
+      day.drives_between(timetable.trips[block[at - 1]], timetable.trips[block[at]])
+    })
+
+    expect drives == (blocks.size < day.fleet_without_driving())
+  }
 }
 
 // Builds the day's blocks, checks that they're in order and can be run, and returns their cost.

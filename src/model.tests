@@ -119,16 +119,28 @@ pub fn Day.with_random_trips(self, seed: u64, count: Size) -> Day {
 }
 
 // The fewest buses, by trying each trip on every bus. This knows nothing about matching.
-pub fn Day.fleet_by_trying_all(self) -> Int { @fewest_buses(@timetable().trips, []) }
+pub fn Day.fleet_by_trying_all(self) -> Int {
+  @fewest_buses(@timetable().trips, [], may_drive: true)
+}
 
-fn Day.fewest_buses(self, trips: [Trip], last_trips: List<Trip>) -> Int {
+// The fewest buses that can run the day with 0 min empty.
+pub fn Day.fleet_without_driving(self) -> Int {
+  @fewest_buses(@timetable().trips, [], may_drive: false)
+}
+
+// Whether a bus spends any time driving empty between these trips, even around a turning loop.
+pub fn Day.drives_between(self, earlier: Trip, later: Trip) -> Bool {
+  @deadheads[place_number(earlier.to)][place_number(later.from)] is some(steps) and steps > 0
+}
+
+fn Day.fewest_buses(self, trips: [Trip], last_trips: List<Trip>, may_drive: Bool) -> Int {
   trip = trips.first() else return last_trips.size
-  var fewest = @fewest_buses(trips[1..], last_trips + [trip])
+  var fewest = @fewest_buses(trips[1..], last_trips + [trip], may_drive)
   for bus, last in last_trips {
-    if not @may_follow(last, trip) { continue }
+    if not @may_follow(last, trip) or (@drives_between(last, trip) and not may_drive) { continue }
     var after = copy last_trips
     after[bus] = trip
-    fewest = min(fewest, @fewest_buses(trips[1..], after))
+    fewest = min(fewest, @fewest_buses(trips[1..], after, may_drive))
   }
 
   fewest
