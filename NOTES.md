@@ -23,6 +23,10 @@ None.
     order, with the same rows and totals. Without it, no time is on the twelve-hour clock.
 12. Trips' places that differ only in case, spacing, invisible characters or how an accent is stored
     always get the warning that they look alike.
+13. If the smallest fleet can run with 0 min empty, it does. With a depot that's rule 10, which
+    counts pull-outs, pull-ins and the parking that I asked for.
+14. Without a depot, if the smallest fleet needs no empty run, not even one of 0 minutes, it gets
+    none.
 
 ## Other rules
 
@@ -36,7 +40,7 @@ None.
   disregarded, since that's one way to store `İ`. On another letter, as in `ż`, it's an accent.
 - A file needn't end with a line break.
 - 0:10 is early in the day, with no warning.
-- Without a depot, the command needn't find the least empty running.
+- Without a depot, the command needn't find the least empty running, beyond rules 13 and 14.
 - Of trips that start together, the one listed first is in the earliest file on the command line,
   and then on the earliest line.
 - A connection that fits to the second is allowed.

@@ -73,7 +73,8 @@ A warning never changes the blocks, the report or the exit code. Some mistakes a
 - A trip after midnight has to be written as 24:10, not 0:10, which is taken as early in the day.
 
 Without a depot, the fleet is the minimum, but the empty running may not be. If the smallest fleet
-needs no empty runs, it gets none.
+can run with 0 min empty, it does. If it needs no empty run at all, not even one of 0 minutes, it
+gets none.
 
 The exit code is 1 for a mistake in a file, 2 for a wrong command line or a file that can't be read,
 and 3 if the output couldn't be written. A closed pipe, as with `| head`, gives 141.

@@ -9,8 +9,11 @@ import ./timetable { Timetable, Travel, Trip }
 
 pub data Departure { trip: Size, start: Seconds }
 
+// A bus stays where it is, makes an empty run of 0 minutes, or makes one that takes time.
+pub type Drive = stay | instant | timed
+
 // A way to a place that has departures. `gap` is the layover plus the deadhead.
-pub data Route { place: Size, gap: Size, is_empty_run: Bool }
+pub data Route { place: Size, gap: Size, drive: Drive }
 
 // Where and when a trip ends.
 pub data Arrival { place: Size, end: Seconds }
@@ -41,6 +44,15 @@ pub spec fn Network.connects(self, earlier: Int, later: Int) -> Bool {
   0 <= earlier < @arrivals.size and any route in @routes[@arrivals[earlier].place] {
     any departure in @departures[route.place] {
       departure.trip == later and @arrivals[earlier].end + route.gap <= departure.start
+    }
+  }
+}
+
+// It has as many trips as `whole`, and no connection that `whole` lacks.
+pub spec fn Network.is_part_of(self, whole: Network) -> Bool {
+  @arrivals.size == whole.arrivals.size and every earlier: Int {
+    every later: Int {
+      if @connects(earlier, later) { whole.connects(earlier, later) }
     }
   }
 }
@@ -80,14 +92,19 @@ pub fn Network.of(timetable: Timetable, travel: Travel) -> Network {
   Network { departures, arrivals, routes }
 }
 
+// The same trips, with just the routes that add no empty time.
+pub fn Network.without_driving(self) -> Network {
+  claim result.is_part_of(self)
+
+  Network {
+    ..self,
+    routes: @routes.map(routes => routes.filter(route => route.drive is not :timed)),
+  }
+}
+
 // The same trips, with at most `count` routes from each place.
 pub fn Network.with_shortest_routes(self, count: Size) -> Network {
-  claim result.arrivals.size == @arrivals.size
-  claim every earlier: Int {
-    every later: Int {
-      if result.connects(earlier, later) { @connects(earlier, later) }
-    }
-  }
+  claim result.is_part_of(self)
 
   Network { ..self, routes: @routes.map(routes => copy routes.first_items(count)) }
 }
@@ -136,7 +153,7 @@ fn route_between(from: Text, to: Text, travel: Travel, origins: Map<Text, Size>)
   Route {
     place: try origins.get(to),
     gap: travel.layover(from) + deadhead,
-    is_empty_run: from != to or deadhead > 0,
+    drive: if deadhead > 0 { :timed } else if from != to { :instant } else { :stay },
   }
 }
 

@@ -9,17 +9,28 @@ pub fn maximum_matching(network: Network) -> Matching {
   claim result.fits(network)
   claim any depths: List<Size?> { is_dead_end(depths, network, result) }
 
-  // A round tries every route of every trip, and a large day takes a hundred rounds or more. But
-  // short drives save nearly all the buses, so most rounds can do with a few routes from each
-  // place.
-  var matching = without_empty_runs(network), route_count: Size = 2
+  // A matching only changes if that saves a bus. So there's no empty run unless the smallest fleet
+  // needs one, and none that takes time unless it needs one of those.
+  var matching = without_empty_runs(network)
+  save_with_short_drives_first(network.without_driving(), edit matching)
+  save_with_short_drives_first(network, edit matching)
+  matching
+}
+
+// A round tries every route of every trip, and a large day takes a hundred rounds or more. But
+// short drives save nearly all the buses, so most rounds can do with a few routes from each place.
+fn save_with_short_drives_first(network: Network, edit matching: Matching) {
+  proved require matching.next.size == network.arrivals.size
+  claim matching.follows_from(old matching, network)
+  claim any depths: List<Size?> { is_dead_end(depths, network, matching) }
+
+  var route_count: Size = 2
   while network.routes.any(routes => routes.size > route_count) {
     save_all_buses(network.with_shortest_routes(route_count), edit matching)
     route_count *= 2
   }
 
   save_all_buses(network, edit matching)
-  matching
 }
 
 // Runs rounds until this network's routes can't save another bus.
@@ -46,7 +57,7 @@ fn without_empty_runs(network: Network) -> Matching {
   var matching = Matching.new(network.arrivals.size), pools = new_pools(network)
   for earlier in idle_buses(network, matching) {
     routes = network.routes[network.arrivals[earlier].place]
-    route = routes.first_where(route => not route.is_empty_run) else continue
+    route = routes.first_where(route => route.drive is :stay) else continue
     position = soonest_unused(network, edit pools, earlier, route) else continue
     pools[route.place].mark_used(position)
     matching.add(Link { earlier, later: network.departures[route.place][position].trip })
