@@ -1,9 +1,10 @@
 #!/bin/sh
-# Without a depot, a full table of deadheads takes seconds, whatever its times are like.
+# Without a depot, a full table of deadheads takes seconds, whatever its times and its rows' order.
 set -eu
 
 # write_day SHAPE TRIPS writes trips that are scattered among 200 places, and all the drives between
-# those. In a corridor, every trip goes from its first half to its second.
+# those. In a corridor, every trip goes from its first half to its second. With spokes, every drive
+# goes by way of the center.
 write_day() {
   awk -v shape="$1" -v count="$2" '
   function clock(t) { return sprintf("%d:%02d", t / 60, t % 60) }
@@ -12,6 +13,10 @@ write_day() {
     if (shape == "flat") return 20
     if (shape == "zones") return int(a / 50) == int(b / 50) ? 10 : 20
     if (shape == "corridor") return 1 + int(0.6 * (a > b ? a - b : b - a))
+    if (shape == "bays") return a % 4 == b % 4 ? 0 : 20
+    if (shape == "instant") return 0
+    if (shape == "spokes") return 2 + int(x[a] / 20) + int(x[b] / 20)
+    if (shape == "map") return 1 + int(sqrt((x[a] - x[b]) ^ 2 + (y[a] - y[b]) ^ 2) / 10)
   }
   BEGIN {
     seed = 1
@@ -22,6 +27,7 @@ write_day() {
       print n ",P" a "," clock(start) ",P" b "," clock(start + 15 + random(55)) > "trips.csv"
     }
 
+    for (a = 0; a < 200; a++) { x[a] = random(400); y[a] = random(400) }
     print "from,to,minutes" > "listed.csv"
     for (a = 0; a < 200; a++)
       for (b = 0; b < 200; b++) if (a != b) print "P" a ",P" b "," drive(a, b) > "listed.csv"
@@ -33,10 +39,44 @@ run() {
   (ulimit -t 40 && "$PROGRAM" trips.csv --deadheads "$1" --layover 5 > out)
 }
 
+# Prints the CPU seconds that a run with this table takes.
+seconds() {
+  (run "$1" && times > used) || exit 1
+  awk 'NR == 2 { split($1, user, /[ms]/); print user[1] * 60 + user[2] }' used
+}
+
+# reorder KEY prints the table with its rows sorted by this awk expression.
+reorder() {
+  head -n 1 listed.csv
+  awk -v seed=1 "NR > 1 { print ($1), \$0 }" listed.csv | sort -n | cut -d ' ' -f 2
+}
+
+# Prints this word of the report's last line.
+total() { tail -n 1 out | tr -d , | cut -d ' ' -f "$1"; }
+
 code=0
 for day in 'flat 4,545' 'zones 4,375' 'corridor 9,105'; do
   set -- $day
   write_day $1 100000
   run listed.csv && grep -F "Minimum fleet: $2 buses" out || { echo "$1: failed"; code=1; }
+done
+
+# An ordinary day sets the pace. Speed mustn't cost it more than about its 47,000 minutes empty.
+write_day map 20000
+usual=$(seconds listed.csv)
+echo "map: $usual s, $(total 8) min empty"
+[ "$(total 8)" -le 49000 ] || code=1
+
+for shape in flat zones corridor bays instant spokes; do
+  write_day $shape 20000
+  reorder -NR > reversed.csv
+  reorder 'seed = seed * 16807 % 2147483647' > shuffled.csv
+  fleet=
+  for order in listed reversed shuffled; do
+    taken=$(seconds $order.csv)
+    echo "$shape, $order: $taken s, $(total 3) buses"
+    awk -v usual="$usual" -v taken="$taken" 'BEGIN { exit !(taken <= 3 * usual + 1) }' || code=1
+    [ "${fleet:=$(total 3)}" = "$(total 3)" ] || code=1
+  done
 done
 exit $code
