@@ -49,6 +49,9 @@ pub fn search(network: Network, matching: Matching) -> Search {
   // The departures that have been reached are always a place's last ones, so a count of the others
   // is enough, and no departure is visited twice.
   var unreached = network.departures.map(departures => departures.size)
+
+  // A bus reaches nothing new if one has been tried that got to the same place no later.
+  var earliest = List.filled(network.routes.size, Int.max_value())
   var level = matching.last_trips(), depth: Size = 0
   while not level.is_empty() {
     invariant every trip in 0..depths.size {
@@ -59,7 +62,8 @@ pub fn search(network: Network, matching: Matching) -> Search {
       if is_reached(depths, trip) { matching.previous[trip] is not none }
     }
 
-    reached = reach_from(level, network, edit unreached, edit depths, depth)
+    level.sort_by_int(trip => network.arrivals[trip].end)
+    reached = reach_from(level, network, edit earliest, edit unreached, edit depths, depth)
     level = reached.filter_map(trip => matching.previous[trip])
     if reached.any(trip => matching.previous[trip] is none) { can_save_bus = true }
     depth += 1
@@ -72,6 +76,7 @@ pub fn search(network: Network, matching: Matching) -> Search {
 fn reach_from(
   level: [Size],
   network: Network,
+  edit earliest: List<Int>,
   edit unreached: List<Int>,
   edit depths: List<Size?>,
   depth: Size,
@@ -83,6 +88,7 @@ fn reach_from(
   var reached = List<Size>()
   for at, trip in level {
     arrival = network.arrivals[trip]
+    if arrival.end >= earliest[arrival.place] { continue }
     routes = network.routes[arrival.place]
     for index, route in routes {
       departures = network.departures[route.place]
@@ -101,6 +107,8 @@ fn reach_from(
         reached.push(later)
       }
     }
+
+    earliest[arrival.place] = arrival.end
   }
 
   reached

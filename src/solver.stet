@@ -1,5 +1,6 @@
 // Finds a maximum matching by Hopcroft and Karp's algorithm. Each round runs one search, and then
 // saves as many buses as it can along the search's shortest paths.
+import ./cutoffs { Cutoffs }
 import ./matching { Link, Matching }
 import ./network { Network, Route, first_departure }
 import ./pool { Pool }
@@ -17,8 +18,9 @@ pub fn maximum_matching(network: Network) -> Matching {
   matching
 }
 
-// A round tries every route of every trip, and a large day takes a hundred rounds or more. But
-// short drives save nearly all the buses, so most rounds can do with a few routes from each place.
+// A round's work grows with the number of routes, and a large day takes a hundred rounds or more.
+// But short drives save nearly all the buses, so most rounds can do with a few routes from each
+// place.
 fn save_with_short_drives_first(network: Network, edit matching: Matching) {
   proved require matching.next.size == network.arrivals.size
   claim matching.follows_from(old matching, network)
@@ -66,15 +68,30 @@ fn without_empty_runs(network: Network) -> Matching {
   matching
 }
 
+// What a round has tried so far.
+data Round {
+  pools: List<Pool>,
+  arriving: Cutoffs,  // by where and when a trip ends
+  leaving: Cutoffs,   // by where a route goes, and when the bus is ready to leave there
+}
+
+fn Round.new(network: Network) -> Round {
+  Round {
+    pools: new_pools(network),
+    arriving: Cutoffs.new(network.routes.size, network.arrivals.size),
+    leaving: Cutoffs.new(network.departures.size, network.arrivals.size),
+  }
+}
+
 // Returns how many buses it saved.
 fn save_buses(network: Network, edit matching: Matching, depths: [Size?]) -> Size {
   claim matching.follows_from(old matching, network)
 
-  var pools = new_pools(network), saved: Size = 0
+  var round = Round.new(network), saved: Size = 0
   for trip in idle_buses(network, matching) {
     invariant matching.follows_from(old matching, network)
 
-    path = find_path(network, matching, depths, edit pools, trip) else continue
+    path = find_path(network, matching, depths, edit round, trip) else continue
     for link in path { matching.add(link) }
     saved += 1
   }
@@ -89,7 +106,7 @@ fn find_path(
   network: Network,
   matching: Matching,
   depths: [Size?],
-  edit pools: List<Pool>,
+  edit round: Round,
   root: Size,
 ) -> List<Link>? {
   claim if result is some(links) {
@@ -98,7 +115,7 @@ fn find_path(
 
   var path = List<Link>(), earlier = root
   loop {
-    if take_successor(network, depths, edit pools, earlier, path.size) is some(later) {
+    if take_successor(network, depths, edit round, earlier, path.size) is some(later) {
       path.push(Link { earlier, later })
       earlier = matching.previous[later] else return path
     } else {
@@ -112,24 +129,32 @@ fn find_path(
 fn take_successor(
   network: Network,
   depths: [Size?],
-  edit pools: List<Pool>,
+  edit round: Round,
   earlier: Size,
   depth: Size,
 ) -> Size? {
   claim if result is some(later) { network.connects(earlier, later) }
 
-  for route in network.routes[network.arrivals[earlier].place] {
-    position = soonest_unused(network, edit pools, earlier, route) else continue
+  arrival = network.arrivals[earlier]
+  if round.arriving.is_too_late(depth, arrival.place, arrival.end) { return none }
+  for route in network.routes[arrival.place] {
+    ready = arrival.end + route.gap
+    if round.leaving.is_too_late(depth, route.place, ready) { continue }
 
     // None that's in reach is deeper than `depth`, and later ones are never deeper than earlier
-    // ones. So if this one is too shallow, they all are.
-    later = network.departures[route.place][position].trip
-    if depths[later] == depth {
-      pools[route.place].mark_used(position)
-      return later
+    // ones. So if the soonest is too shallow, they all are.
+    if soonest_unused(network, edit round.pools, earlier, route) is some(position) {
+      later = network.departures[route.place][position].trip
+      if depths[later] == depth {
+        round.pools[route.place].mark_used(position)
+        return later
+      }
     }
+
+    round.leaving.mark_too_late(depth, route.place, ready)
   }
 
+  round.arriving.mark_too_late(depth, arrival.place, arrival.end)
   none
 }
 
