@@ -3,6 +3,7 @@
 // so it's enough to keep each place's departures in order, and the time that it takes to get there.
 part proofs/network
 
+import random
 import ./clock { Seconds }
 import ./rules { fits_directly, needed_gap }
 import ./timetable { Timetable, Travel, Trip }
@@ -85,7 +86,10 @@ pub fn Network.of(timetable: Timetable, travel: Travel) -> Network {
     }
 
     place = destinations.get_or_insert(trip.to, routes.size)
-    if place == routes.size { routes.push(routes_from(trip.to, travel, origins)) }
+    if place == routes.size {
+      routes.push(routes_from(trip.to, travel, origins, seed: place))
+    }
+
     arrivals.push(Arrival { place, end: trip.end })
   }
 
@@ -126,7 +130,7 @@ fn group_departures(timetable: Timetable) -> (Map<Text, Size>, List<List<Departu
   (origins, departures)
 }
 
-fn routes_from(from: Text, travel: Travel, origins: Map<Text, Size>) -> List<Route> {
+fn routes_from(from: Text, travel: Travel, origins: Map<Text, Size>, seed: Size) -> List<Route> {
   claim are_routes(result, from, travel, origins)
 
   var routes = List<Route>()
@@ -144,8 +148,28 @@ fn routes_from(from: Text, travel: Travel, origins: Map<Text, Size>) -> List<Rou
     }
   }
 
-  routes.sort_by_int(route => route.gap)
+  sort_routes(edit routes, seed)
   routes
+}
+
+// Shuffling the first routes too would add up to 15 percent of driving to a small day with a flat
+// table.
+const unshuffled_routes = 16
+
+// Puts the shortest routes first, and shuffles those that tie, in another way for each seed.
+// Otherwise a flat table would have every place's shortest routes lead to the same few places, and
+// the solver would need nearly all of them in most rounds.
+fn sort_routes(edit routes: List<Route>, seed: Size) {
+  claim every route in routes { (old routes).has(route) }
+  claim every route in old routes { routes.has(route) }
+
+  routes.sort_by_int(route => route.gap)
+  if routes.size <= unshuffled_routes { return }
+
+  var rest = routes.split_off(unshuffled_routes), rng = random.new(seed)
+  rng.shuffle(edit rest)
+  rest.sort_by_int(route => route.gap)
+  routes.append(rest)
 }
 
 fn route_between(from: Text, to: Text, travel: Travel, origins: Map<Text, Size>) -> Route? {
