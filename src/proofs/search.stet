@@ -22,3 +22,10 @@ spec fn is_covered(depths: [Size?], departures: [Departure], time: Int) -> Bool 
     if departure.start >= time { is_reached(depths, departure.trip) }
   }
 }
+
+// Each trip that ends at a place, at that place's time or later, has been explored.
+spec fn are_explored_from(earliest: [Int], depths: [Size?], network: Network) -> Bool {
+  earliest.size == network.routes.size and every trip, arrival in network.arrivals {
+    if arrival.end >= earliest[arrival.place] { is_explored(depths, network, trip) }
+  }
+}
