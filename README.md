@@ -206,6 +206,8 @@ quoted cell, and refusing a line that has a stray quote, are only tested.
 - Each connection has time for the layover, and for the deadhead or both of the depot's drives. No
   bus is on two trips at once, or goes to another place without a travel time.
 - No schedule that keeps those rules has fewer blocks. src/proofs/blocks.stet explains why.
+- Without a depot, if the smallest fleet can run with 0 min empty, it does. src/proofs/driving.stet
+  explains why.
 - With a depot, no schedule that has as many blocks, and keeps the same rule for parking, drives
   empty for less time. src/proofs/depot.stet explains why.
 - `--park-after` doesn't change the number of blocks. It can add empty driving: the example above
@@ -260,7 +262,7 @@ same way if one didn't.
 - The text of a message, including the file and line that it shows, and which exit code goes with it.
 - The warnings of places that have no trip or that look alike, and carrying on when a warning can't
   be written.
-- Avoiding needless empty runs without a depot.
+- That a fleet which needs no empty run gets none, not even one of 0 minutes.
 - That runs with and without `--am-pm` differ only in how their times are written and lined up.
 - Speed, and that a run finishes without crashing.
 

@@ -1,14 +1,14 @@
 // Chains a timetable's trips into the fewest blocks, and with a depot, the least empty driving.
-part proofs/blocks, proofs/depot
+part proofs/blocks, proofs/depot, proofs/driving
 
 import ./assignment { Assignment, best_assignment }
 import ./certificate { is_balanced, is_best }
 import ./matching { Matching }
 import ./network { Network }
 import ./rules {
-  can_follow, can_run, empty_time, empty_until_last_trip, has_depot_drives, has_each_trip_once,
-  has_least_empty_time, is_fewest, is_schedule, needed_pull_in, needed_pull_out, times_run,
-  total_empty_time,
+  can_follow, can_run, drives_only_if_needed, empty_time, empty_until_last_trip, has_depot_drives,
+  has_each_trip_once, has_least_empty_time, is_fewest, is_schedule, needed_drive, needed_pull_in,
+  needed_pull_out, times_run, total_empty_time,
 }
 import ./savings { Drives, round_trip, savings }
 import ./search { is_dead_end, is_freed, is_reached }
@@ -22,6 +22,7 @@ pub fn build_blocks(timetable: Timetable, travel: Travel) -> List<List<Size>> {
   claim is_schedule(result, timetable.trips, travel)
   claim is_fewest(result.size, timetable.trips, travel)
   claim travel.depot is none or has_least_empty_time(result, timetable.trips, travel)
+  claim travel.depot is not none or drives_only_if_needed(result, timetable.trips, travel)
 
   // Whatever the rules say, no bus is on two trips at once.
   claim every block in result {
@@ -84,13 +85,22 @@ fn fewest_blocks(timetable: Timetable, travel: Travel) -> List<List<Size>> {
   claim is_schedule(result, timetable.trips, travel)
     and is_in_order(result, timetable.trips, travel)
   claim is_fewest(result.size, timetable.trips, travel)
+  claim drives_only_if_needed(result, timetable.trips, travel)
 
   network = Network.of(timetable, travel)
-  matching = solver.maximum_matching(network)
+  untimed = network.without_driving()
+  var matching = solver.maximum_matching(untimed)
+  untimed_blocks = chain(matching)
+  prove every block in untimed_blocks { can_run(block, timetable.trips, travel) }
+  proof is_smallest_without_driving(untimed_blocks, timetable.trips, travel, untimed, matching)
+
+  solver.save_with_short_drives_first(network, edit matching)
   blocks = chain(matching)
   prove every block in blocks { can_run(block, timetable.trips, travel) }
   proof is_smallest(blocks, timetable.trips, travel, network, matching)
-  blocks
+
+  // Drives that take time are only worth making if they save a bus.
+  if blocks.size < untimed_blocks.size { blocks } else { untimed_blocks }
 }
 
 fn blocks_from_depot(timetable: Timetable, travel: Travel) -> List<List<Size>> {

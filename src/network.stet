@@ -5,7 +5,7 @@ part proofs/network
 
 import random
 import ./clock { Seconds }
-import ./rules { fits_directly, needed_gap }
+import ./rules { fits_directly, needed_drive, needed_gap }
 import ./timetable { Timetable, Travel, Trip }
 
 pub data Departure { trip: Size, start: Seconds }
@@ -49,6 +49,15 @@ pub spec fn Network.connects(self, earlier: Int, later: Int) -> Bool {
   }
 }
 
+// The same, by a route that adds no empty time.
+pub spec fn Network.connects_without_driving(self, earlier: Int, later: Int) -> Bool {
+  0 <= earlier < @arrivals.size and any route in @routes[@arrivals[earlier].place] {
+    route.drive is not :timed and any departure in @departures[route.place] {
+      departure.trip == later and @arrivals[earlier].end + route.gap <= departure.start
+    }
+  }
+}
+
 // It has as many trips as `whole`, and no connection that `whole` lacks.
 pub spec fn Network.is_part_of(self, whole: Network) -> Bool {
   @arrivals.size == whole.arrivals.size and every earlier: Int {
@@ -65,6 +74,14 @@ pub fn Network.of(timetable: Timetable, travel: Travel) -> Network {
   claim every a, earlier in timetable.trips {
     every b, later in timetable.trips {
       result.connects(a, b) == fits_directly(travel, earlier, later)
+    }
+  }
+
+  claim every a, earlier in timetable.trips {
+    every b, later in timetable.trips {
+      result.connects_without_driving(a, b)
+        == (fits_directly(travel, earlier, later)
+          and needed_drive(travel, earlier.to, later.from) == 0)
     }
   }
 
@@ -99,6 +116,11 @@ pub fn Network.of(timetable: Timetable, travel: Travel) -> Network {
 // The same trips, with just the routes that add no empty time.
 pub fn Network.without_driving(self) -> Network {
   claim result.is_part_of(self)
+  claim every earlier: Int {
+    every later: Int {
+      result.connects(earlier, later) == @connects_without_driving(earlier, later)
+    }
+  }
 
   Network {
     ..self,

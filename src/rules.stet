@@ -112,6 +112,16 @@ pub spec fn has_least_empty_time(blocks: [List<Size>], trips: [Trip], travel: Tr
   }
 }
 
+// It has no empty time, unless every schedule that has none takes more buses.
+pub spec fn drives_only_if_needed(blocks: [List<Size>], trips: [Trip], travel: Travel) -> Bool {
+  opaque
+  every other: List<List<Size>> {
+    if is_schedule(other, trips, travel) and total_empty_time(other, trips, travel) == 0 {
+      total_empty_time(blocks, trips, travel) == 0 or blocks.size < other.size
+    }
+  }
+}
+
 pub spec fn has_each_trip_once(blocks: [List<Size>], trip_count: Int) -> Bool {
   (every block in blocks {
     every trip in block { trip < trip_count }

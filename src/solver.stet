@@ -11,9 +11,8 @@ pub fn maximum_matching(network: Network) -> Matching {
   claim any depths: List<Size?> { is_dead_end(depths, network, result) }
 
   // A matching only changes if that saves a bus. So there's no empty run unless the smallest fleet
-  // needs one, and none that takes time unless it needs one of those.
+  // needs one.
   var matching = without_empty_runs(network)
-  save_with_short_drives_first(network.without_driving(), edit matching)
   save_with_short_drives_first(network, edit matching)
   matching
 }
@@ -21,7 +20,7 @@ pub fn maximum_matching(network: Network) -> Matching {
 // A round's work grows with the number of routes, and a large day takes a hundred rounds or more.
 // But short drives save nearly all the buses, so most rounds can do with a few routes from each
 // place.
-fn save_with_short_drives_first(network: Network, edit matching: Matching) {
+pub fn save_with_short_drives_first(network: Network, edit matching: Matching) {
   proved require matching.next.size == network.arrivals.size
   claim matching.follows_from(old matching, network)
   claim any depths: List<Size?> { is_dead_end(depths, network, matching) }

@@ -33,7 +33,10 @@ spec fn are_departures(
 // The rules allow this route.
 spec fn is_route(route: Route, from: Text, travel: Travel, origins: Map<Text, Size>) -> Bool {
   any to, place in origins {
-    place == route.place and needed_gap(travel, from, to) is some(gap) and gap == route.gap
+    place == route.place
+      and needed_gap(travel, from, to) is some(gap)
+      and gap == route.gap
+      and (route.drive is not :timed) == (needed_drive(travel, from, to) == 0)
   }
 }
 
