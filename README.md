@@ -134,15 +134,24 @@ blocks are printed, the exit code is 1, and the first that's missing is named af
 
     blocks: no deadhead from "Garage" to "Harbor" (trip 201)
 
-A depot takes longer, and the time grows with about the square of the number of trips. These were
-measured with every deadhead listed and `--park-after 60`:
+A depot takes longer, and the time grows with about the square of the number of trips. The number of
+places and the timetable matter too, so two days with as many trips can take very different times.
+These were measured with every deadhead listed and `--park-after 60`:
 
-| Trips | Places | Time | Memory |
-|-:|-:|-:|-:|
-| 6,000 | 60 | 0.2 to 0.5 s | 17 MB |
-| 20,000 | 200 | 5 to 6 s | 170 MB |
-| 50,000 | 200 | 35 to 40 s | 430 MB |
-| 100,000 | 200 | 2 min 15 s | 820 MB |
+| Trips | Places | Timetable | Time | Memory |
+|-:|-:|-|-:|-:|
+| 6,000 | 60 | scattered trips | 0.7 s | 16 MB |
+| 6,000 | 60 | 30 routes, every 12 minutes | 0.5 s | 16 MB |
+| 20,000 | 200 | scattered trips | 10 s | 170 MB |
+| 20,000 | 200 | 100 routes, every 12 minutes | 20 s | 240 MB |
+| 20,000 | 500 | scattered trips | 15 s | 350 MB |
+| 20,000 | 500 | 250 routes, every 30 minutes | 60 s | 410 MB |
+| 48,000 | 200 | scattered trips | 44 s | 410 MB |
+| 48,000 | 200 | 100 routes, every 5 minutes | 14 s | 380 MB |
+| 100,000 | 200 | scattered trips | 2 min 5 s | 810 MB |
+
+The regular routes and all the deadheads come from routes.sh in REVIEWS.md. On other machines, its
+two days of 20,000 trips have taken 16 to 40 seconds among 200 places, and 46 to 121 among 500.
 
 Of 24 kinds of day with 6,000 trips among 60 places, each with `--park-after` at 0, 60 and 400 and
 without it, the slowest took about a second.
