@@ -80,8 +80,10 @@ The exit code is 1 for a mistake in a file, 2 for a wrong command line or a file
 and 3 if the output couldn't be written. A closed pipe, as with `| head`, gives 141.
 
 With a deadhead for every pair of places and no depot, a day of 20,000 trips among 200 places takes
-about a second. One of 100,000 trips takes 3 to 10 seconds, or up to half a minute among 1,000
-places.
+up to a second. One of 100,000 trips takes 2 to 10 seconds, or up to 40 among 1,000 places. That was
+measured with drives on a map, a flat time, times by zone and one-way trips along a corridor. The
+order of the deadheads' rows makes little difference to the time, but can change which trips share a
+bus.
 
 ## A depot
 
