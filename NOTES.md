@@ -2,7 +2,10 @@
 
 ## Open questions about the spec
 
-None.
+- Does it matter that one odd kind of look-alike pair gets no warning? It has a Greek iota subscript
+  in one name for an iota in the other, then a space or a control character, and then a loose
+  combining accent. Such a pair warned while spaces counted. Without the space, the accent is on
+  different letters, as in `ᾴ` and `αί`, and I took that to tell the names apart.
 
 ## Rules that must always hold
 
@@ -38,6 +41,8 @@ None.
 - For the warning of places that look alike, a character is invisible if Unicode calls it white
   space, a control (Cc) or default ignorable. A combining dot on top of any of the four i's is
   disregarded, since that's one way to store `İ`. On another letter, as in `ż`, it's an accent.
+- For that warning, a combining accent after a space or an invisible character counts as being on
+  the letter before. So `ᾳ`, a space and an acute accent look like `ᾴ`, and not like `αί`.
 - A file needn't end with a line break.
 - 0:10 is early in the day, with no warning.
 - Without a depot, the command needn't find the least empty running, beyond rules 13 and 14.

@@ -114,3 +114,10 @@ test "other accents and punctuation tell names apart" {
   expect not get_a_warning("Bay 1", "Bay-1")
   expect not get_a_warning("Gizycko", "Giżycko")
 }
+
+// A Greek iota subscript counts as an iota that comes after all of its letter's accents.
+test "an accent after a space counts as being on the letter before that" {
+  expect get_a_warning("n \u{303}", "ñ")
+  expect get_a_warning("ᾳ \u{301}", "ᾴ")
+  expect not get_a_warning("ᾳ \u{301}", "αί")
+}
