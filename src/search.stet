@@ -98,7 +98,6 @@ fn reach_from(
           and departures[unreached[route.place] - 1].start >= arrival.end + route.gap {
         // The counts and the list of new trips keep up with the marks.
         invariant are_counts(unreached, depths, network) and has_added(old depths, depths, reached)
-        invariant are_explored_from(earliest, depths, network)
         invariant every done in level[..at] { is_explored(depths, network, done) }
         invariant every i in 0..index {
           is_covered(depths, network.departures[routes[i].place], arrival.end + routes[i].gap)
