@@ -88,19 +88,25 @@ fn fewest_blocks(timetable: Timetable, travel: Travel) -> List<List<Size>> {
   claim drives_only_if_needed(result, timetable.trips, travel)
 
   network = Network.of(timetable, travel)
-  untimed = network.without_driving()
-  var matching = solver.maximum_matching(untimed)
-  untimed_blocks = chain(matching)
-  prove every block in untimed_blocks { can_run(block, timetable.trips, travel) }
-  proof is_smallest_without_driving(untimed_blocks, timetable.trips, travel, untimed, matching)
+  matchings = solver.solve(network)
+  zero_minute_blocks = chain(matchings.zero_minute)
+  prove every block in zero_minute_blocks { can_run(block, timetable.trips, travel) }
+  proof is_smallest_with_no_empty_time(
+    zero_minute_blocks,
+    timetable.trips,
+    travel,
+    network.with_zero_minute_routes(),
+    matchings.zero_minute,
+  )
 
-  solver.save_with_short_drives_first(network, edit matching)
-  blocks = chain(matching)
+  blocks = chain(matchings.maximum)
   prove every block in blocks { can_run(block, timetable.trips, travel) }
-  proof is_smallest(blocks, timetable.trips, travel, network, matching)
+  proof is_smallest(blocks, timetable.trips, travel, network, matchings.maximum)
 
-  // Drives that take time are only worth making if they save a bus.
-  if blocks.size < untimed_blocks.size { blocks } else { untimed_blocks }
+  // This choice is only here for the proof. If drives that take time save no bus, the solver leaves
+  // its matching as it was, and both lists are the same. But nothing proves that of the solver, so
+  // `drives_only_if_needed` rests on this comparison.
+  if blocks.size < zero_minute_blocks.size { blocks } else { zero_minute_blocks }
 }
 
 fn blocks_from_depot(timetable: Timetable, travel: Travel) -> List<List<Size>> {

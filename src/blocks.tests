@@ -99,7 +99,7 @@ test "no time is spent driving empty if the fleet is as small without that" (
       day.drives_between(timetable.trips[block[at - 1]], timetable.trips[block[at]])
     })
 
-    expect drives == (blocks.size < day.fleet_without_driving())
+    expect drives == (blocks.size < day.fleet_with_no_empty_time())
   }
 }
 

@@ -124,7 +124,7 @@ pub fn Day.fleet_by_trying_all(self) -> Int {
 }
 
 // The fewest buses that can run the day with 0 min empty.
-pub fn Day.fleet_without_driving(self) -> Int {
+pub fn Day.fleet_with_no_empty_time(self) -> Int {
   @fewest_buses(@timetable().trips, [], may_drive: false)
 }
 

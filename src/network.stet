@@ -11,10 +11,10 @@ import ./timetable { Timetable, Travel, Trip }
 pub data Departure { trip: Size, start: Seconds }
 
 // A bus stays where it is, makes an empty run of 0 minutes, or makes one that takes time.
-pub type Drive = stay | instant | timed
+pub type Move = stay | zero_minute | timed
 
 // A way to a place that has departures. `gap` is the layover plus the deadhead.
-pub data Route { place: Size, gap: Size, drive: Drive }
+pub data Route { place: Size, gap: Size, move: Move }
 
 // Where and when a trip ends.
 pub data Arrival { place: Size, end: Seconds }
@@ -50,9 +50,9 @@ pub spec fn Network.connects(self, earlier: Int, later: Int) -> Bool {
 }
 
 // The same, by a route that adds no empty time.
-pub spec fn Network.connects_without_driving(self, earlier: Int, later: Int) -> Bool {
+pub spec fn Network.connects_in_zero_minutes(self, earlier: Int, later: Int) -> Bool {
   0 <= earlier < @arrivals.size and any route in @routes[@arrivals[earlier].place] {
-    route.drive is not :timed and any departure in @departures[route.place] {
+    route.move is not :timed and any departure in @departures[route.place] {
       departure.trip == later and @arrivals[earlier].end + route.gap <= departure.start
     }
   }
@@ -79,7 +79,7 @@ pub fn Network.of(timetable: Timetable, travel: Travel) -> Network {
 
   claim every a, earlier in timetable.trips {
     every b, later in timetable.trips {
-      result.connects_without_driving(a, b)
+      result.connects_in_zero_minutes(a, b)
         == (fits_directly(travel, earlier, later)
           and needed_drive(travel, earlier.to, later.from) == 0)
     }
@@ -114,17 +114,17 @@ pub fn Network.of(timetable: Timetable, travel: Travel) -> Network {
 }
 
 // The same trips, with just the routes that add no empty time.
-pub fn Network.without_driving(self) -> Network {
+pub fn Network.with_zero_minute_routes(self) -> Network {
   claim result.is_part_of(self)
   claim every earlier: Int {
     every later: Int {
-      result.connects(earlier, later) == @connects_without_driving(earlier, later)
+      result.connects(earlier, later) == @connects_in_zero_minutes(earlier, later)
     }
   }
 
   Network {
     ..self,
-    routes: @routes.map(routes => routes.filter(route => route.drive is not :timed)),
+    routes: @routes.map(routes => routes.filter(route => route.move is not :timed)),
   }
 }
 
@@ -199,7 +199,7 @@ fn route_between(from: Text, to: Text, travel: Travel, origins: Map<Text, Size>)
   Route {
     place: try origins.get(to),
     gap: travel.layover(from) + deadhead,
-    drive: if deadhead > 0 { :timed } else if from != to { :instant } else { :stay },
+    move: if deadhead > 0 { :timed } else if from != to { :zero_minute } else { :stay },
   }
 }
 

@@ -40,6 +40,6 @@ test "with a flat table, the shortest routes from other places lead everywhere, 
   }
 
   shortest = network.with_shortest_routes(32).routes.flat_map(routes => routes)
-  expect Set.of(shortest.filter(route => route.drive is :timed).map(route => route.place)).size
+  expect Set.of(shortest.filter(route => route.move is :timed).map(route => route.place)).size
     == count
 }

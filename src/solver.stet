@@ -1,26 +1,62 @@
-// Finds a maximum matching by Hopcroft and Karp's algorithm. Each round runs one search, and then
-// saves as many buses as it can along the search's shortest paths.
+// The search without a depot. It finds a maximum matching in three steps, each of which starts from
+// the last one's matching and lets the buses move more:
+//
+// 1. Every bus stays put.
+// 2. A bus may also make a drive of 0 minutes.
+// 3. A bus may also make a drive that takes time.
+//
+// A step only changes the matching if that saves a bus. So a day gets no empty run unless its
+// smallest fleet needs one, and no empty time unless it needs that.
+//
+// Steps 2 and 3 use Hopcroft and Karp's algorithm. Each round runs one search, and then saves as
+// many buses as it can along the search's shortest paths.
 import ./cutoffs { Cutoffs }
 import ./matching { Link, Matching }
 import ./network { Network, Route, first_departure }
 import ./pool { Pool }
 import ./search { is_dead_end, search }
 
-pub fn maximum_matching(network: Network) -> Matching {
-  claim result.fits(network)
-  claim any depths: List<Size?> { is_dead_end(depths, network, result) }
+// The matching after step 2, and the final one.
+pub data Matchings { zero_minute: Matching, maximum: Matching }
 
-  // A matching only changes if that saves a bus. So there's no empty run unless the smallest fleet
-  // needs one.
-  var matching = without_empty_runs(network)
+pub fn solve(network: Network) -> Matchings {
+  claim is_maximum(result.zero_minute, network.with_zero_minute_routes())
+  claim is_maximum(result.maximum, network)
+
+  zero_minute_network = network.with_zero_minute_routes()
+  var matching = match_staying_put(zero_minute_network)
+  save_with_short_drives_first(zero_minute_network, edit matching)
+  zero_minute = copy matching
   save_with_short_drives_first(network, edit matching)
+  Matchings { zero_minute, maximum: matching }
+}
+
+// It keeps to the network, and a search of that finds no way to save another bus.
+pub spec fn is_maximum(matching: Matching, network: Network) -> Bool {
+  matching.fits(network) and any depths: List<Size?> { is_dead_end(depths, network, matching) }
+}
+
+// The best that can be done if no bus makes an empty run: each takes the next free departure from
+// where it is.
+fn match_staying_put(network: Network) -> Matching {
+  claim result.fits(network)
+
+  var matching = Matching.new(network.arrivals.size), pools = new_pools(network)
+  for earlier in idle_buses(network, matching) {
+    routes = network.routes[network.arrivals[earlier].place]
+    route = routes.first_where(route => route.move is :stay) else continue
+    position = soonest_unused(network, edit pools, earlier, route) else continue
+    pools[route.place].mark_used(position)
+    matching.add(Link { earlier, later: network.departures[route.place][position].trip })
+  }
+
   matching
 }
 
 // A round's work grows with the number of routes, and a large day takes a hundred rounds or more.
 // But short drives save nearly all the buses, so most rounds can do with a few routes from each
 // place.
-pub fn save_with_short_drives_first(network: Network, edit matching: Matching) {
+fn save_with_short_drives_first(network: Network, edit matching: Matching) {
   proved require matching.next.size == network.arrivals.size
   claim matching.follows_from(old matching, network)
   claim any depths: List<Size?> { is_dead_end(depths, network, matching) }
@@ -48,23 +84,6 @@ fn save_all_buses(network: Network, edit matching: Matching) {
       panic("the search found a way to save a bus, but no path leads there")
     }
   }
-}
-
-// The best that can be done if no bus drives empty: each takes the next free departure from where
-// it is. Starting from this keeps out many empty runs that wouldn't save a bus.
-fn without_empty_runs(network: Network) -> Matching {
-  claim result.fits(network)
-
-  var matching = Matching.new(network.arrivals.size), pools = new_pools(network)
-  for earlier in idle_buses(network, matching) {
-    routes = network.routes[network.arrivals[earlier].place]
-    route = routes.first_where(route => route.drive is :stay) else continue
-    position = soonest_unused(network, edit pools, earlier, route) else continue
-    pools[route.place].mark_used(position)
-    matching.add(Link { earlier, later: network.departures[route.place][position].trip })
-  }
-
-  matching
 }
 
 // What a round has tried so far.

@@ -2,15 +2,26 @@ import random
 import ./model { Day }
 import ./timetable { Timetable, Travel, Trip }
 
+fn maximum_matching(timetable: Timetable, travel: Travel) -> Matching {
+  solve(Network.of(timetable, travel)).maximum
+}
+
 test "a bus gives up its first choice if that saves a bus" {
   (timetable, travel) = model.greedy_trap()
-  expect maximum_matching(Network.of(timetable, travel)).next == [3, 2, none, none]
+  expect maximum_matching(timetable, travel).next == [3, 2, none, none]
 }
 
 test "the matching is as large as the textbook algorithm's" (rules: Day, seed: u64) {
   day = rules.with_random_trips(seed, 40)
-  matching = maximum_matching(Network.of(day.timetable(), day.travel()))
+  matching = maximum_matching(day.timetable(), day.travel())
   expect matching.last_trips().size == day.fleet_by_matching()
+}
+
+test "drives that take time change the matching only if they save a bus" (rules: Day, seed: u64) {
+  day = rules.with_random_trips(seed, 8)
+  Matchings { zero_minute, maximum } = solve(Network.of(day.timetable(), day.travel()))
+  expect zero_minute.last_trips().size == day.fleet_with_no_empty_time()
+  expect maximum == zero_minute or maximum.last_trips().size < zero_minute.last_trips().size
 }
 
 // No proof says that a round always finds its path, and three places only need short ones. Here
@@ -38,7 +49,7 @@ test "a day of long paths among many places is finished" (seed: u64) {
     }
   }
 
-  expect maximum_matching(Network.of(Timetable.of(trips), travel)).last_trips().size == buses
+  expect maximum_matching(Timetable.of(trips), travel).last_trips().size == buses
 }
 
 test "a bus is saved even if only the longest drive can do that" {
@@ -51,5 +62,5 @@ test "a bus is saved even if only the longest drive can do that" {
     trips.push(Trip { id: "{place}", from: "{place}", start, to: "Far", end: 99 })
   }
 
-  expect maximum_matching(Network.of(Timetable.of(trips), travel)).next[0] == count
+  expect maximum_matching(Timetable.of(trips), travel).next[0] == count
 }

@@ -13,7 +13,7 @@ proof fn is_smallest(
   network: Network,
   matching: Matching,
 ) {
-  require any depths: List<Size?> { is_dead_end(depths, network, matching) }
+  require solver.is_maximum(matching, network)
   require matching.next.size == trips.size, has_each_trip_once(ours, trips.size)
   require every block in ours { is_chain(block, matching, trips.size) }
   require every a, earlier in trips {

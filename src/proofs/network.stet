@@ -36,7 +36,7 @@ spec fn is_route(route: Route, from: Text, travel: Travel, origins: Map<Text, Si
     place == route.place
       and needed_gap(travel, from, to) is some(gap)
       and gap == route.gap
-      and (route.drive is not :timed) == (needed_drive(travel, from, to) == 0)
+      and (route.move is not :timed) == (needed_drive(travel, from, to) == 0)
   }
 }
 
