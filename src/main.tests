@@ -3,19 +3,55 @@ import server/scenarios { CommandResult, run_command, start_command, write_file 
 import ./depot_model
 import ./model { Day }
 
-const trips: [u8] = embed "../example/trips.csv"
-const deadheads: [u8] = embed "../example/deadheads.csv"
-const depot_deadheads: [u8] = embed "../example/depot_deadheads.csv"
-const layovers: [u8] = embed "../example/layovers.csv"
-const everything = "trips --deadheads deadheads --layovers layovers --layover 5"
+const example_trips: [u8] = embed "../example/trips.csv"
+const example_deadheads: [u8] = embed "../example/deadheads.csv"
+const example_depot_deadheads: [u8] = embed "../example/depot_deadheads.csv"
+const example_layovers: [u8] = embed "../example/layovers.csv"
+const whole_example = "trips --deadheads deadheads --layovers layovers --layover 5"
 
+// Plays the scene on a new machine, which has the command and no files.
+fn with_command(scene: fn()) { scenarios.run(main, autostart: false, scene) }
+
+// The same, with the example in the files "trips", "deadheads" and "layovers".
 fn with_example(scene: fn()) {
-  scenarios.run(main, autostart: false, () => {
-    write_file("trips", trips)
-    write_file("deadheads", deadheads)
-    write_file("layovers", layovers)
+  with_command(() => {
+    write_file("trips", example_trips)
+    write_file("deadheads", example_deadheads)
+    write_file("layovers", example_layovers)
     scene()
   })
+}
+
+fn write_trips(name: Str, rows: [u8]) {
+  write_file(name, concat(["trip,from,start,to,end\n", rows]))
+}
+
+// Runs the command on a new machine, on files that have these rows below their headers. The command
+// line only names the deadheads and the layovers if they're given, even with no rows.
+fn run_day(
+  trips: [u8],
+  deadheads: Str? = none,
+  layovers: Str? = none,
+  options: Str = "",
+) -> CommandResult {
+  var outcome = CommandResult {}
+  with_command(() => {
+    write_trips("trips", trips)
+    var arguments = "trips"
+    if deadheads is some(rows) {
+      write_file("deadheads", "from,to,minutes\n{rows}")
+      arguments.add(" --deadheads deadheads")
+    }
+
+    if layovers is some(rows) {
+      write_file("layovers", "place,minutes\n{rows}")
+      arguments.add(" --layovers layovers")
+    }
+
+    outcome = run_command("{arguments} {options}")
+  })
+
+  outcome
 }
 
 fn fleet(arguments: Str) -> Text {
@@ -46,7 +82,9 @@ test "the example's blocks" with scenarios {
     Minimum fleet: 2 buses for 6 trips, 20 min empty
 
     """
-  with_example(() => { expect run_command(everything) == CommandResult { stdout } })
+  with_example(() => {
+    expect run_command(whole_example) == CommandResult { stdout }
+  })
 }
 
 test "the example's blocks from a depot" with scenarios {
@@ -78,14 +116,14 @@ test "the example's blocks from a depot" with scenarios {
 
     """
   with_example(() => {
-    write_file("deadheads", depot_deadheads)
-    expect run_command("{everything} --depot Garage --park-after 60") == CommandResult { stdout }
+    write_file("deadheads", example_depot_deadheads)
+    expect run_command("{whole_example} --depot Garage --park-after 60") == CommandResult { stdout }
   })
 }
 
 test "each option counts" with scenarios {
   with_example(() => {
-    write_file("more", "trip,from,start,to,end\nX,Zoo,6:00,Zoo,7:00\n")
+    write_trips("more", "X,Zoo,6:00,Zoo,7:00\n")
     expect fleet("trips") == "Minimum fleet: 3 buses for 6 trips, 0 min empty"
     expect fleet("trips more") == "Minimum fleet: 4 buses for 7 trips, 0 min empty"
     expect fleet("trips --layover 11").contains(" 4 buses ")
@@ -97,7 +135,7 @@ test "each option counts" with scenarios {
 test "a misspelled place gets a warning, and the blocks are still printed" with scenarios {
   with_example(() => {
     write_file("layovers", "place,minutes\nairport,10\n")
-    outcome = run_command(everything)
+    outcome = run_command(whole_example)
     expect outcome.stderr == "blocks: warning: no trip starts or ends at \"airport\"\n"
     expect outcome.exit_code == 0 and outcome.stdout.contains("Minimum fleet: 2 buses")
   })
@@ -105,22 +143,16 @@ test "a misspelled place gets a warning, and the blocks are still printed" with 
 
 test "two places that look the same get a warning, and stay apart" with scenarios {
   (composed, decomposed) = ("Caf\u{e9}", "Cafe\u{301}")
-  with_example(() => {
-    write_file(
-      "trips",
-      "trip,from,start,to,end\n1,A,6:00,{composed},7:00\n2,{decomposed},8:00,A,9:00",
-    )
-    outcome = run_command("trips")
-    places = "\"{composed}\" (trip 1), \"{decomposed}\" (trip 2)"
-    stderr = """
-      blocks: warning: these look alike, but count as different places: {places}
-      blocks: warning: no trip or deadhead leads from "{composed}" (trip 1)
-      blocks: warning: no trip or deadhead leads to "{decomposed}" (trip 2)
+  outcome = run_day("1,A,6:00,{composed},7:00\n2,{decomposed},8:00,A,9:00")
+  places = "\"{composed}\" (trip 1), \"{decomposed}\" (trip 2)"
+  stderr = """
+    blocks: warning: these look alike, but count as different places: {places}
+    blocks: warning: no trip or deadhead leads from "{composed}" (trip 1)
+    blocks: warning: no trip or deadhead leads to "{decomposed}" (trip 2)
 
-      """
-    expect outcome.stderr == stderr
-    expect outcome.exit_code == 0 and outcome.stdout.contains("Minimum fleet: 2 buses")
-  })
+    """
+  expect outcome.stderr == stderr
+  expect outcome.exit_code == 0 and outcome.stdout.contains("Minimum fleet: 2 buses")
 }
 
 test "a missing space, a Turkish capital or a control character gets that warning too"
@@ -147,9 +179,7 @@ test "a missing space, a Turkish capital or a control character gets that warnin
     """
   places = "\"{usual}\" (trip 1), \"{logged}\" (trip 3)"
   stderr = "blocks: warning: these look alike, but count as different places: {places}\n"
-  with_example(() => {
-    expect run_day(rows, "", "") == CommandResult { stdout, stderr }
-  })
+  expect run_day(rows, deadheads: "") == CommandResult { stdout, stderr }
 }
 
 test "three spellings of a place share one warning" with scenarios {
@@ -170,9 +200,7 @@ test "three spellings of a place share one warning" with scenarios {
     """
   places = "\"{a}\" (trip 1), \"{b}\" (trip 2), \"{c}\" (trip 3)"
   stderr = "blocks: warning: these look alike, but count as different places: {places}\n"
-  with_example(() => {
-    expect run_day(rows, "", "") == CommandResult { stdout, stderr }
-  })
+  expect run_day(rows, deadheads: "") == CommandResult { stdout, stderr }
 }
 
 // Each of these is easily taken for the first.
@@ -201,20 +229,18 @@ test "a place that's spelled another way in any one cell gets a warning" with sc
     else => ""
   }
 
-  with_example(() => {
-    write_file(
-      "trips",
-      "trip,from,start,to,end\n1,A,6:00,{names[0]},7:00\n2,{names[1]},8:00,A,9:00",
-    )
-    write_file("deadheads", "from,to,minutes\n{names[2]},A,9\nA,{names[3]},9")
-    write_file("layovers", "place,minutes\n{names[4]},9")
-    outcome = run_command(everything)
-    expect outcome.exit_code == 0
-    expect outcome.stderr.ends_with(dead_end)
-    warnings = outcome.stderr.trim_suffix(dead_end)
-    expect not warnings.contains("no trip or deadhead leads")
-    expect warnings.starts_with("blocks: warning: ") == (other != usual)
-  })
+  outcome = run_day(
+    "1,A,6:00,{names[0]},7:00\n2,{names[1]},8:00,A,9:00",
+    deadheads: "{names[2]},A,9\nA,{names[3]},9",
+    layovers: "{names[4]},9",
+    options: "--layover 5",
+  )
+
+  expect outcome.exit_code == 0
+  expect outcome.stderr.ends_with(dead_end)
+  warnings = outcome.stderr.trim_suffix(dead_end)
+  expect not warnings.contains("no trip or deadhead leads")
+  expect warnings.starts_with("blocks: warning: ") == (other != usual)
 }
 
 test "a mistyped start gets a warning that nothing leads to it" with scenarios {
@@ -239,21 +265,17 @@ test "a mistyped start gets a warning that nothing leads to it" with scenarios {
 
     """
   stderr = "blocks: warning: no trip or deadhead leads to \"Airprot\" (trip 102)\n"
-  with_example(() => {
-    rows = """
-      trip,from,start,to,end
-      100,Airport,5:00,Central,5:40
-      101,Central,6:00,Airport,6:40
-      102,Airprot,6:50,Central,7:30
-      201,Harbor,6:20,College,7:00
-      202,Harbor,7:30,College,8:10
+  rows = """
+    100,Airport,5:00,Central,5:40
+    101,Central,6:00,Airport,6:40
+    102,Airprot,6:50,Central,7:30
+    201,Harbor,6:20,College,7:00
+    202,Harbor,7:30,College,8:10
 
-      """
-    write_file("trips", rows)
-    write_file("deadheads", "from,to,minutes\nCollege,Harbor,20\nCentral,Harbor,15\n")
-    write_file("layovers", "place,minutes\nAirport,10\n")
-    expect run_command(everything) == CommandResult { stdout, stderr }
-  })
+    """
+  deadheads = "College,Harbor,20\nCentral,Harbor,15\n"
+  expect run_day(rows, deadheads, layovers: "Airport,10\n", options: "--layover 5")
+    == CommandResult { stdout, stderr }
 }
 
 test "a mistyped end gets a warning, even without --deadheads" with scenarios {
@@ -270,17 +292,13 @@ test "a mistyped end gets a warning, even without --deadheads" with scenarios {
 
     """
   stderr = "blocks: warning: no trip or deadhead leads from \"Centrl\" (trip 102)\n"
-  with_example(() => {
-    rows = """
-      trip,from,start,to,end
-      101,Central,6:00,Airport,6:40
-      102,Airport,6:50,Centrl,7:30
-      103,Central,7:40,Central,8:20
+  rows = """
+    101,Central,6:00,Airport,6:40
+    102,Airport,6:50,Centrl,7:30
+    103,Central,7:40,Central,8:20
 
-      """
-    write_file("trips", rows)
-    expect run_command("trips") == CommandResult { stdout, stderr }
-  })
+    """
+  expect run_day(rows) == CommandResult { stdout, stderr }
 }
 
 test "a blank deadhead, a turning loop and a layover don't lead to a place" with scenarios {
@@ -297,20 +315,14 @@ test "a blank deadhead, a turning loop and a layover don't lead to a place" with
 
     """
   stderr = "blocks: warning: no trip or deadhead leads to \"School\" (trip early)\n"
-  with_example(() => {
-    rows = """
-      trip,from,start,to,end
-      late,School,25:10,A,25:40
-      early,School,7:00,A,7:30
-      loop,A,8:00,A,9:00
+  rows = """
+    late,School,25:10,A,25:40
+    early,School,7:00,A,7:30
+    loop,A,8:00,A,9:00
 
-      """
-    write_file("trips", rows)
-    write_file("deadheads", "from,to,minutes\nA,School,\nSchool,School,2\nSchool,A,10\n")
-    write_file("layovers", "place,minutes\nSchool,5\n")
-    expect run_command("trips --deadheads deadheads --layovers layovers")
-      == CommandResult { stdout, stderr }
-  })
+    """
+  deadheads = "A,School,\nSchool,School,2\nSchool,A,10\n"
+  expect run_day(rows, deadheads, layovers: "School,5\n") == CommandResult { stdout, stderr }
 }
 
 test "a deadhead to a place doesn't lead from it" with scenarios {
@@ -323,11 +335,8 @@ test "a deadhead to a place doesn't lead from it" with scenarios {
 
     """
   stderr = "blocks: warning: no trip or deadhead leads from \"B\" (trip 2)\n"
-  with_example(() => {
-    write_file("trips", "trip,from,start,to,end\n1,A,6:00,A,6:30\n2,A,6:30,B,7:00\n")
-    write_file("deadheads", "from,to,minutes\nA,B,10\n")
-    expect run_command("trips --deadheads deadheads") == CommandResult { stdout, stderr }
-  })
+  expect run_day("1,A,6:00,A,6:30\n2,A,6:30,B,7:00\n", deadheads: "A,B,10\n")
+    == CommandResult { stdout, stderr }
 }
 
 test "each dead end gets one line, in the order of their earliest trips" with scenarios {
@@ -350,13 +359,8 @@ test "each dead end gets one line, in the order of their earliest trips" with sc
     blocks: warning: no trip or deadhead leads to "B" (trip 3)
 
     """
-  with_example(() => {
-    write_file(
-      "trips",
-      "trip,from,start,to,end\n3,B,9:00,M,9:30\n2,Z,6:00,M,6:40\n1,Z,6:00,M,6:30\n",
-    )
-    expect run_command("trips") == CommandResult { stdout, stderr }
-  })
+  expect run_day("3,B,9:00,M,9:30\n2,Z,6:00,M,6:40\n1,Z,6:00,M,6:30\n")
+    == CommandResult { stdout, stderr }
 }
 
 test "a trip in another file leads to a place, even if it comes too late" with scenarios {
@@ -370,9 +374,9 @@ test "a trip in another file leads to a place, even if it comes too late" with s
     Minimum fleet: 2 buses for 2 trips, 0 min empty
 
     """
-  with_example(() => {
-    write_file("out", "trip,from,start,to,end\n1,A,6:00,B,7:00\n")
-    write_file("back", "trip,from,start,to,end\n2,B,6:10,A,7:10\n")
+  with_command(() => {
+    write_trips("out", "1,A,6:00,B,7:00\n")
+    write_trips("back", "2,B,6:10,A,7:10\n")
     expect run_command("out back") == CommandResult { stdout }
   })
 }
@@ -388,11 +392,8 @@ test "a deadhead of 0 minutes leads from one place and to another" with scenario
     Minimum fleet: 1 bus for 2 trips, 0 min empty
 
     """
-  with_example(() => {
-    write_file("trips", "trip,from,start,to,end\n1,A,6:00,B,6:30\n2,A,7:00,B,7:30\n")
-    write_file("deadheads", "from,to,minutes\nB,A,0\n")
-    expect run_command("trips --deadheads deadheads") == CommandResult { stdout }
-  })
+  expect run_day("1,A,6:00,B,6:30\n2,A,7:00,B,7:30\n", deadheads: "B,A,0\n")
+    == CommandResult { stdout }
 }
 
 test "a dead end comes after the other warnings, and its names are shown as theirs are"
@@ -406,11 +407,8 @@ test "a dead end comes after the other warnings, and its names are shown as thei
     blocks: warning: no trip or deadhead leads from "a{shown}
 
     """
-  with_example(() => {
-    write_file("trips", "trip,from,start,to,end\nN\u{1b} 1,\"A{cell}\",6:00,\"a{cell}\",7:00\n")
-    outcome = run_command("trips --layovers layovers")
-    expect outcome.exit_code == 0 and outcome.stderr == stderr
-  })
+  outcome = run_day("N\u{1b} 1,\"A{cell}\",6:00,\"a{cell}\",7:00\n", layovers: "Airport,10\n")
+  expect outcome.exit_code == 0 and outcome.stderr == stderr
 }
 
 test "a mistake in a file names the file and the line, and prints no blocks" with scenarios {
@@ -423,25 +421,17 @@ test "a mistake in a file names the file and the line, and prints no blocks" wit
 }
 
 test "two stray quotes stop the run, and don't make two trips into one" with scenarios {
-  with_example(() => {
-    write_file("trips", "trip,from,start,to,end\n1,\"A,6:00,B,7:00\n2,A\",7:00,B,8:00\n")
-    message = "the line has a stray quote or carriage return (a cell can't have a line break)"
-    expect run_command("trips")
-      == CommandResult { exit_code: 1, stderr: "blocks: trips:2: {message}\n" }
-  })
+  message = "the line has a stray quote or carriage return (a cell can't have a line break)"
+  expect run_day("1,\"A,6:00,B,7:00\n2,A\",7:00,B,8:00\n")
+    == CommandResult { exit_code: 1, stderr: "blocks: trips:2: {message}\n" }
 }
 
 test "a letter that isn't UTF-8 is a mistake on its line, and hides no earlier one" with scenarios {
-  (header, latin1) = ("trip,from,start,to,end\n", concat(["2,Caf", [u8(0xe9)], ",7:00,A,8:00\n"]))
-  with_example(() => {
-    write_file("trips", concat([header, "1,A,6:00,B,7:00\n", latin1]))
-    stderr = "blocks: trips:3: the line isn't UTF-8 (save the file as CSV UTF-8)\n"
-    expect run_command("trips") == CommandResult { exit_code: 1, stderr }
-
-    write_file("trips", concat([header, "1,,6:00,B,7:00\n", latin1]))
-    expect run_command("trips")
-      == CommandResult { exit_code: 1, stderr: "blocks: trips:2: \"from\" is blank\n" }
-  })
+  latin1 = concat(["2,Caf", [u8(0xe9)], ",7:00,A,8:00\n"])
+  stderr = "blocks: trips:3: the line isn't UTF-8 (save the file as CSV UTF-8)\n"
+  expect run_day(concat(["1,A,6:00,B,7:00\n", latin1])) == CommandResult { exit_code: 1, stderr }
+  expect run_day(concat(["1,,6:00,B,7:00\n", latin1]))
+    == CommandResult { exit_code: 1, stderr: "blocks: trips:2: \"from\" is blank\n" }
 }
 
 test "a wrong command line or a file that can't be read exits with 2" with scenarios {
@@ -491,20 +481,20 @@ test "no option can be given twice, and the help doesn't say that one can" with 
 }
 
 test "a file or a depot that's named like an option doesn't repeat it" with scenarios {
-  with_example(() => {
-    write_file("--am-pm", "trip,from,start,to,end\n1,--am-pm,6:00,--am-pm,6:30\n")
+  with_command(() => {
+    write_trips("--am-pm", "1,--am-pm,6:00,--am-pm,6:30\n")
     expect fleet("--am-pm --depot=--am-pm -- --am-pm")
       == "Minimum fleet: 1 bus for 1 trip, 0 min empty"
   })
 }
 
 test "a damaged file is either scheduled or refused" (position: u16, byte: u8?) with scenarios {
-  var damaged = copy trips
+  var damaged = copy example_trips
   at = Int(position) % damaged.size
   if byte is some(new) { damaged[at] = new } else { damaged.truncate(at) }
   with_example(() => {
     write_file("trips", damaged)
-    outcome = run_command(everything)
+    outcome = run_command(whole_example)
     if damaged.utf8() is none or outcome.exit_code != 0 {
       expect outcome.exit_code == 1
         and outcome.stdout == ""
@@ -521,12 +511,13 @@ type StrayByte = u8 where it >= 0x80
 
 test "a stray byte anywhere in any file is reported with its line" (position: u16, stray: StrayByte)
     with scenarios {
-  (name, contents) = each(("trips", trips), ("deadheads", deadheads), ("layovers", layovers))
+  (name, contents) =
+    each(("trips", example_trips), ("deadheads", example_deadheads), ("layovers", example_layovers))
   at = Int(position) % (contents.size + 1)
   line = contents[..at].count(byte => byte == '\n') + 1
   with_example(() => {
     write_file(name, concat([contents[..at], [u8(stray)], contents[at..]]))
-    outcome = run_command(everything)
+    outcome = run_command(whole_example)
     expect outcome.exit_code == 1 and outcome.stdout == ""
     expect outcome.stderr.starts_with("blocks: {name}:{line}: ")
   })
@@ -640,7 +631,7 @@ test "any day's files give the report that the model expects" (rules: Day, seed:
     with scenarios {
   day = rules.with_random_trips(seed, 8)
   day_trips = day.timetable().trips
-  scenarios.run(main, autostart: false, () => {
+  with_command(() => {
     write_day(day, style)
     outcome = run_command(
       "one two --deadheads deadheads --layovers layovers --layover {day.default_layover * 30}"
@@ -681,7 +672,7 @@ test "any day's files give the dead ends that the model expects" (
   day = rules.with_random_trips(seed, each(1..=4))
   files = trip_files(day)
   without_drives = Day { ..day, deadheads: [[none; 3]; 3] }
-  scenarios.run(main, autostart: false, () => {
+  with_command(() => {
     write_day(day, style)
     expect run_command("two one").stderr == without_drives.dead_end_warnings(files[1] + files[0])
 
@@ -699,13 +690,6 @@ test "any day's files give the dead ends that the model expects" (
     expect run_command("one two --deadheads deadheads --layovers layovers").stderr
       == unknown + day.dead_end_warnings(files[0] + files[1])
   })
-}
-
-// Runs the command on a trip file and a deadheads file with these rows.
-fn run_day(trip_rows: Str, drive_rows: Str, options: Str) -> CommandResult {
-  write_file("trips", "trip,from,start,to,end\n{trip_rows}")
-  write_file("deadheads", "from,to,minutes\n{drive_rows}")
-  run_command("trips --deadheads deadheads {options}")
 }
 
 test "a deadhead that takes time isn't driven if those of 0 minutes are enough" with scenarios {
@@ -726,9 +710,7 @@ test "a deadhead that takes time isn't driven if those of 0 minutes are enough" 
     Minimum fleet: 2 buses for 4 trips, 0 min empty
 
     """
-  with_example(() => {
-    expect run_day(rows, "B,A,0\nA,C,0\nB,C,10\n", "") == CommandResult { stdout }
-  })
+  expect run_day(rows, deadheads: "B,A,0\nA,C,0\nB,C,10\n") == CommandResult { stdout }
 }
 
 test "a deadhead of 0 minutes isn't driven if no bus has to move" with scenarios {
@@ -747,9 +729,7 @@ test "a deadhead of 0 minutes isn't driven if no bus has to move" with scenarios
     Minimum fleet: 2 buses for 4 trips, 0 min empty
 
     """
-  with_example(() => {
-    expect run_day(rows, "B,A,0\nA,B,0\n", "") == CommandResult { stdout }
-  })
+  expect run_day(rows, deadheads: "B,A,0\nA,B,0\n") == CommandResult { stdout }
 }
 
 test "each block pulls out and pulls in, and they're numbered by their pull-outs" with scenarios {
@@ -760,7 +740,7 @@ test "each block pulls out and pulls in, and they're numbered by their pull-outs
     202,Harbor,7:30,College,8:10
     N1,Central,23:40,Central,24:55
     """
-  drives = """
+  deadheads = """
     College,Harbor,20
     Garage,Central,10
     Central,Garage,15
@@ -792,11 +772,8 @@ test "each block pulls out and pulls in, and they're numbered by their pull-outs
     Minimum fleet: 2 buses for 5 trips, 87 min empty
 
     """
-  with_example(() => {
-    write_file("layovers", "place,minutes\nAirport,10\n")
-    expect run_day(rows, drives, "--layovers layovers --layover 5 --depot Garage")
-      == CommandResult { stdout }
-  })
+  expect run_day(rows, deadheads, layovers: "Airport,10\n", options: "--layover 5 --depot Garage")
+    == CommandResult { stdout }
 }
 
 test "a bus is parked if its wait is a second too long, and there's time to" with scenarios {
@@ -806,7 +783,7 @@ test "a bus is parked if its wait is a second too long, and there's time to" wit
     3,A,10:05:01,Far,11:00
     4,Far,12:30,A,13:30
     """
-  drives = "Garage,A,10\nA,Garage,12\nGarage,Far,45\nFar,Garage,45"
+  deadheads = "Garage,A,10\nA,Garage,12\nGarage,Far,45\nFar,Garage,45"
   stdout = """
     Block 1: 05:50 to 13:42, 4 trips, 44 min empty
          05:50     06:00       10 min  pull-out  Garage -> A
@@ -827,11 +804,12 @@ test "a bus is parked if its wait is a second too long, and there's time to" wit
     Minimum fleet: 1 bus for 4 trips, 44 min empty
 
     """
-  with_example(() => {
-    write_file("layovers", "place,minutes\nGarage,30\n")
-    expect run_day(rows, drives, "--layovers layovers --layover 5 --depot Garage --park-after 60")
-      == CommandResult { stdout }
-  })
+  expect run_day(
+    rows,
+    deadheads,
+    layovers: "Garage,30\n",
+    options: "--layover 5 --depot Garage --park-after 60",
+  ) == CommandResult { stdout }
 }
 
 test "of the smallest fleets, the one with the least empty driving is chosen" with scenarios {
@@ -841,7 +819,7 @@ test "of the smallest fleets, the one with the least empty driving is chosen" wi
     3,C,8:00,H,9:00
     4,D,8:10,H,9:10
     """
-  drives = """
+  deadheads = """
     A,C,5
     A,D,8
     B,C,7
@@ -873,9 +851,7 @@ test "of the smallest fleets, the one with the least empty driving is chosen" wi
     Minimum fleet: 2 buses for 4 trips, 55 min empty
 
     """
-  with_example(() => {
-    expect run_day(rows, drives, "--depot Garage") == CommandResult { stdout }
-  })
+  expect run_day(rows, deadheads, options: "--depot Garage") == CommandResult { stdout }
 }
 
 test "the drives that parking adds count in the choice of blocks" with scenarios {
@@ -884,7 +860,7 @@ test "the drives that parking adds count in the choice of blocks" with scenarios
     2,A,6:30,B,8:30
     3,A,9:00,A,10:00
     """
-  drives = "B,A,10\nGarage,A,15\nA,Garage,15\nB,Garage,5"
+  deadheads = "B,A,10\nGarage,A,15\nA,Garage,15\nB,Garage,5"
   stdout = """
     Block 1: 05:45 to 07:15, 1 trip, 30 min empty
       05:45  06:00  15 min  pull-out  Garage -> A
@@ -902,9 +878,8 @@ test "the drives that parking adds count in the choice of blocks" with scenarios
     Minimum fleet: 2 buses for 3 trips, 70 min empty
 
     """
-  with_example(() => {
-    expect run_day(rows, drives, "--depot Garage --park-after 60") == CommandResult { stdout }
-  })
+  expect run_day(rows, deadheads, options: "--depot Garage --park-after 60")
+    == CommandResult { stdout }
 }
 
 test "the depot joins places that have no deadhead, and is used when it's less driving"
@@ -915,7 +890,7 @@ test "the depot joins places that have no deadhead, and is used when it's less d
     3,A,9:00,C,9:30
     4,A,10:30,A,11:00
     """
-  drives = "B,A,21\nC,A,25\nGarage,A,10\nA,Garage,10\nB,Garage,10\nGarage,C,15\nC,Garage,15"
+  deadheads = "B,A,21\nC,A,25\nGarage,A,10\nA,Garage,10\nB,Garage,10\nGarage,C,15\nC,Garage,15"
   stdout = """
     Block 1: 05:50 to 11:10, 4 trips, 90 min empty
       05:50  06:00  10 min  pull-out   Garage -> A
@@ -938,9 +913,7 @@ test "the depot joins places that have no deadhead, and is used when it's less d
     Minimum fleet: 1 bus for 4 trips, 90 min empty
 
     """
-  with_example(() => {
-    expect run_day(rows, drives, "--layover 5 --depot Garage") == CommandResult { stdout }
-  })
+  expect run_day(rows, deadheads, options: "--layover 5 --depot Garage") == CommandResult { stdout }
 }
 
 test "the depot may be a terminal, and a pull-out may leave before 0:00" with scenarios {
@@ -949,7 +922,7 @@ test "the depot may be a terminal, and a pull-out may leave before 0:00" with sc
     day,Garage,6:00,A,6:40
     late,A,24:50,Garage,25:30
     """
-  drives = "Garage,A,20\nA,Garage,20"
+  deadheads = "Garage,A,20\nA,Garage,20"
   stdout = """
     Block 1: -00:10 to 25:30, 3 trips, 60 min empty
       -00:10  00:10     20 min  pull-out   Garage -> A
@@ -964,9 +937,8 @@ test "the depot may be a terminal, and a pull-out may leave before 0:00" with sc
     Minimum fleet: 1 bus for 3 trips, 60 min empty
 
     """
-  with_example(() => {
-    expect run_day(rows, drives, "--depot Garage --park-after 120") == CommandResult { stdout }
-  })
+  expect run_day(rows, deadheads, options: "--depot Garage --park-after 120")
+    == CommandResult { stdout }
 }
 
 test "a missing drive from the depot stops the run, and only the first is named" with scenarios {
@@ -975,7 +947,7 @@ test "a missing drive from the depot stops the run, and only the first is named"
     201,Harbor,6:20,College,7:00
     101,A,6:00,A,6:40
     """
-  drives = """
+  deadheads = """
     Garage,A,10
     A,Garage,10
     Harbor,Garage,5
@@ -985,18 +957,16 @@ test "a missing drive from the depot stops the run, and only the first is named"
     College,A,5
     """
   stderr = "blocks: no deadhead from \"Garage\" to \"Harbor\" (trip 201)\n"
-  with_example(() => {
-    expect run_day(rows, drives, "--depot Garage") == CommandResult { exit_code: 1, stderr }
-  })
+  expect run_day(rows, deadheads, options: "--depot Garage")
+    == CommandResult { exit_code: 1, stderr }
 }
 
 test "--park-after without --depot is a wrong command line" with scenarios {
   rows = "1,A,6:00,A,7:00"
-  drives = "Garage,A,10\nA,Garage,10"
+  deadheads = "Garage,A,10\nA,Garage,10"
   stderr = "blocks: --park-after needs --depot (see --help)\n"
-  with_example(() => {
-    expect run_day(rows, drives, "--park-after 60") == CommandResult { exit_code: 2, stderr }
-  })
+  expect run_day(rows, deadheads, options: "--park-after 60")
+    == CommandResult { exit_code: 2, stderr }
 }
 
 test "a missing drive to the depot comes after the warnings, which don't name the depot"
@@ -1007,22 +977,18 @@ test "a missing drive to the depot comes after the warnings, which don't name th
     blocks: no deadhead from "B" to "Garage" (trip 1)
 
     """
-  with_example(() => {
-    expect run_day("1,A,6:00,B,7:00", "Garage,A,5\nYard,A,5", "--depot Garage")
-      == CommandResult { exit_code: 1, stderr }
-  })
+  expect run_day("1,A,6:00,B,7:00", deadheads: "Garage,A,5\nYard,A,5", options: "--depot Garage")
+    == CommandResult { exit_code: 1, stderr }
 }
 
 test "with a depot, the latest trips and the longest drives are scheduled" with scenarios {
   rows = "first,A,0:00,A,0:01\nlast,A,1193046:00,A,1193046:28:15"
-  drives = "G,A,71582788\nA,G,71582788"
-  with_example(() => {
-    outcome = run_day(rows, drives, "--depot G --park-after {each(0, 71_582_788)}")
-    expect outcome.exit_code == 0
-      and outcome.stdout.starts_with(
-        "Block 1: -1193046:28 to 2386092:56:15, 2 trips, 143,165,576 min empty\n"
-      )
-  })
+  deadheads = "G,A,71582788\nA,G,71582788"
+  outcome = run_day(rows, deadheads, options: "--depot G --park-after {each(0, 71_582_788)}")
+  expect outcome.exit_code == 0
+    and outcome.stdout.starts_with(
+      "Block 1: -1193046:28 to 2386092:56:15, 2 trips, 143,165,576 min empty\n"
+    )
 }
 
 fn write_depot_day(listed: [Trip], travel: Travel) -> Text {
@@ -1096,7 +1062,7 @@ fn expected_depot_block(travel: Travel, number: Int, block: [Trip]) -> List<Text
 test "any day with a depot gives the report that the model expects" (seed: u64) with scenarios {
   (day, travel) = depot_model.random_day(seed, 8)
   listed = day.trips.reversed()
-  scenarios.run(main, autostart: false, () => {
+  with_command(() => {
     options = write_depot_day(listed, travel)
     outcome = run_command("trips --deadheads deadheads --layovers layovers {options}")
     expect outcome.exit_code == 0
@@ -1137,7 +1103,7 @@ test "--am-pm puts the headings and rows on the twelve-hour clock" with scenario
     201,Harbor,6:20,College,7:00
     202,Harbor,16:35,College,17:15
     """
-  drives = "College,Harbor,20"
+  deadheads = "College,Harbor,20"
   stdout = """
     Block 1: 6:05 am to 7:35 am, 2 trips, 0 min empty
       6:05 am  6:45 am  40 min  trip 101  Central -> Airport
@@ -1172,10 +1138,8 @@ test "--am-pm puts the headings and rows on the twelve-hour clock" with scenario
     Minimum fleet: 2 buses for 4 trips, 20 min empty
 
     """
-  with_example(() => {
-    expect run_day(rows, drives, "--layover 5 --am-pm") == CommandResult { stdout }
-    expect run_day(rows, drives, "--layover 5") == CommandResult { stdout: without }
-  })
+  expect run_day(rows, deadheads, options: "--layover 5 --am-pm") == CommandResult { stdout }
+  expect run_day(rows, deadheads, options: "--layover 5") == CommandResult { stdout: without }
 }
 
 test "with --am-pm, noon is 12:00 pm, and each block lines up its own times" with scenarios {
@@ -1195,9 +1159,7 @@ test "with --am-pm, noon is 12:00 pm, and each block lines up its own times" wit
     Minimum fleet: 2 buses for 4 trips, 0 min empty
 
     """
-  with_example(() => {
-    expect run_day(rows, "", "--layover 5 --am-pm") == CommandResult { stdout }
-  })
+  expect run_day(rows, deadheads: "", options: "--layover 5 --am-pm") == CommandResult { stdout }
 }
 
 test "with --am-pm, the day begins at 12:00 am" with scenarios {
@@ -1211,9 +1173,7 @@ test "with --am-pm, the day begins at 12:00 am" with scenarios {
     Minimum fleet: 1 bus for 2 trips, 0 min empty
 
     """
-  with_example(() => {
-    expect run_day(rows, "", "--am-pm") == CommandResult { stdout }
-  })
+  expect run_day(rows, deadheads: "", options: "--am-pm") == CommandResult { stdout }
 }
 
 test "with --am-pm, seconds are shown unless they're 0" with scenarios {
@@ -1227,14 +1187,12 @@ test "with --am-pm, seconds are shown unless they're 0" with scenarios {
     Minimum fleet: 1 bus for 2 trips, 0 min empty
 
     """
-  with_example(() => {
-    expect run_day(rows, "", "--am-pm") == CommandResult { stdout }
-  })
+  expect run_day(rows, deadheads: "", options: "--am-pm") == CommandResult { stdout }
 }
 
 test "with --am-pm, a depot's rows are on the twelve-hour clock too" with scenarios {
   rows = "1,A,6:00,B,7:00\n2,B,21:00,A,21:55"
-  drives = "Garage,A,10\nA,Garage,12\nGarage,B,20\nB,Garage,20"
+  deadheads = "Garage,A,10\nA,Garage,12\nGarage,B,20\nB,Garage,20"
   stdout = """
     Block 1: 5:50 am to 10:07 pm, 2 trips, 62 min empty
       5:50 am   6:00 am   10 min  pull-out  Garage -> A
@@ -1249,28 +1207,22 @@ test "with --am-pm, a depot's rows are on the twelve-hour clock too" with scenar
     Minimum fleet: 1 bus for 2 trips, 62 min empty
 
     """
-  with_example(() => {
-    expect run_day(rows, drives, "--layover 5 --depot Garage --park-after 60 --am-pm")
-      == CommandResult { stdout }
-  })
+  expect run_day(rows, deadheads, options: "--layover 5 --depot Garage --park-after 60 --am-pm")
+    == CommandResult { stdout }
 }
 
 test "4:35 pm in a trip file is the same mistake with or without --am-pm" with scenarios {
   rows = "1,A,6:00,A,7:00\n2,A,4:35 pm,A,17:15"
-  with_example(() => {
-    outcome = run_day(rows, "", "--am-pm")
-    expect outcome.exit_code == 1 and outcome.stdout == ""
-    expect outcome.stderr.starts_with("blocks: trips:3: ")
-    expect outcome == run_day(rows, "", "")
-  })
+  outcome = run_day(rows, deadheads: "", options: "--am-pm")
+  expect outcome.exit_code == 1 and outcome.stdout == ""
+  expect outcome.stderr.starts_with("blocks: trips:3: ")
+  expect outcome == run_day(rows, deadheads: "")
 }
 
 test "giving --am-pm twice is a wrong command line" with scenarios {
   stderr = "blocks: --am-pm was given twice (see --help)\n"
-  with_example(() => {
-    write_file("trips", "trip,from,start,to,end\n1,A,6:00,A,6:30\n")
-    expect run_command("trips --am-pm --am-pm") == CommandResult { exit_code: 2, stderr }
-  })
+  expect run_day("1,A,6:00,A,6:30\n", options: "--am-pm --am-pm")
+    == CommandResult { exit_code: 2, stderr }
 }
 
 test "the example's blocks with am and pm, where 25:10 stays late in the day" with scenarios {
@@ -1296,7 +1248,7 @@ test "the example's blocks with am and pm, where 25:10 stays late in the day" wi
 
     """
   with_example(() => {
-    expect run_command("{everything} --am-pm") == CommandResult { stdout }
+    expect run_command("{whole_example} --am-pm") == CommandResult { stdout }
   })
 }
 
@@ -1310,10 +1262,11 @@ test "with --am-pm, a pull-out before 0:00 can't be taken for one that evening" 
     Minimum fleet: 1 bus for 1 trip, 40 min empty
 
     """
-  with_example(() => {
-    expect run_day("owl,A,0:10,A,0:50", "Garage,A,20\nA,Garage,20", "--depot Garage --am-pm")
-      == CommandResult { stdout }
-  })
+  expect run_day(
+    "owl,A,0:10,A,0:50",
+    deadheads: "Garage,A,20\nA,Garage,20",
+    options: "--depot Garage --am-pm",
+  ) == CommandResult { stdout }
 }
 
 // What --am-pm should make of a word of the usual report. Only a time has a colon inside it.
@@ -1358,7 +1311,7 @@ test "on any day, --am-pm changes only how the times are written" (
   seed: u64,
   style: Style,
 ) with scenarios {
-  scenarios.run(main, autostart: false, () => {
+  with_command(() => {
     write_day(rules.with_random_trips(seed, each(2, 8)), style)
     expect_only_times_to_change("one two --deadheads deadheads --layovers layovers")
   })
@@ -1370,7 +1323,7 @@ test "on any day with a depot, --am-pm changes only how the times are written" (
   (day, travel) = depot_model.random_day(seed, 8)
   shift = each(0, 11, 23, 47) * 3600
   listed = day.trips.map(trip => Trip { ..trip, start: trip.start + shift, end: trip.end + shift })
-  scenarios.run(main, autostart: false, () => {
+  with_command(() => {
     options = write_depot_day(listed, travel)
     expect_only_times_to_change("trips --deadheads deadheads --layovers layovers {options}")
   })
