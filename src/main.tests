@@ -533,16 +533,16 @@ test "a reader that goes away ends the tool with 141" with scenarios {
 
 // The ways in which people and programs write the same table.
 data Style {
-  is_quoted: Bool,
-  has_spaces: Bool,
-  has_notes: Bool,
-  is_reversed: Bool,
-  is_from_excel: Bool,
+  is_quoted: Bool = false,
+  has_spaces: Bool = false,
+  has_notes: Bool = false,
+  is_reversed: Bool = false,
+  is_from_excel: Bool = false,
 }
 
-fn Style.write(self, table: [List<Text>]) -> Text {
+fn Style.write(self, header: List<Text>, rows: [List<Text>]) -> Text {
   var text = if @is_from_excel { "\u{feff}" } else { "" }
-  for row in table {
+  for row in [header] + rows {
     var cells = copy row
     if @has_notes { cells = ["note"] + cells + ["note"] }
     if @is_reversed { cells.reverse() }
@@ -554,101 +554,132 @@ fn Style.write(self, table: [List<Text>]) -> Text {
   text
 }
 
-// The sample days go in whole minutes.
-fn written_time(time: Int) -> Text { "{time / 3600}:{(time / 60 % 60).zero_pad(2)}" }
-
-// The trips of the files "one" and "two", which list the latest first.
-fn trip_files(day: Day) -> List<List<Trip>> {
-  var files = List.filled(2, List<Trip>())
-  for at, trip in day.timetable().trips.reversed() { files[at % 2].push(trip) }
-  files
+// A time as a file or the report has it, such as 06:05, 25:10:30 or -00:10.
+fn written_time(time: Int) -> Text {
+  (sign, size) = (if time < 0 { "-" } else { "" }, time.abs())
+  seconds = if size % 60 == 0 { "" } else { ":{(size % 60).zero_pad(2)}" }
+  "{sign}{(size / 3600).zero_pad(2)}:{(size / 60 % 60).zero_pad(2)}{seconds}"
 }
 
 fn trip_row(trip: Trip) -> List<Text> {
   [trip.id, trip.from, written_time(trip.start), trip.to, written_time(trip.end)]
 }
 
-fn write_day(day: Day, style: Style) {
-  header: List<List<Text>> = [["Trip", "From", "Start", "To", "End"]]
-  files = trip_files(day).map(file => header + file.map(trip_row))
+// The day's trips, shared between two files that list the latest first.
+fn in_two_files(day: Day) -> List<List<Trip>> {
+  var files = List.filled(2, List<Trip>())
+  for at, trip in day.timetable().trips.reversed() { files[at % 2].push(trip) }
+  files
+}
 
-  var drives: List<List<Text>> = [["from", "to", "minutes"]]
-  var pauses: List<List<Text>> = [["place", "minutes"]]
-  for from in model.Place.all {
-    if day.layovers[Int(from)] is some(steps) { pauses.push([from.name, "{steps * 30}"]) }
-    for to in model.Place.all {
-      minutes = if day.deadheads[Int(from)][Int(to)] is some(steps) { "{steps * 30}" } else { "" }
-      drives.push([from.name, to.name, minutes])
+// Writes the files "trips1", "trips2" and so on, "deadheads" and "layovers", and returns the whole
+// command line. A pair of `places` that has no deadhead gets a row with blank minutes.
+fn write_day(
+  trip_files: [List<Trip>],
+  travel: Travel,
+  style: Style = Style {},
+  places: [model.Place] = [],
+) -> Text {
+  var arguments = ""
+  for at, trips in trip_files {
+    name = "trips{at + 1}"
+    write_file(name, style.write(["Trip", "From", "Start", "To", "End"], trips.map(trip_row)))
+    arguments.add("{name} ")
+  }
+
+  var minutes = Map<(Text, Text), Text>()
+  for from in places {
+    for to in places { minutes[(from.name, to.name)] = "" }
+  }
+
+  for from, times in travel.deadheads {
+    for to, time in times { minutes[(from, to)] = "{time / 60}" }
+  }
+
+  var drives = List<List<Text>>(), pauses = List<List<Text>>()
+  for (from, to), cell in minutes { drives.push([from, to, cell]) }
+  for place, time in travel.layovers { pauses.push([place, "{time / 60}"]) }
+  write_file("deadheads", style.write(["from", "to", "minutes"], drives))
+  write_file("layovers", style.write(["place", "minutes"], pauses))
+
+  arguments.add("--deadheads deadheads --layovers layovers --layover {travel.default_layover / 60}")
+  if travel.depot is some(depot) {
+    arguments.add(" --depot {depot.place}")
+    if depot.park_after is some(time) { arguments.add(" --park-after {time / 60}") }
+  }
+
+  arguments
+}
+
+// A report's lines, with one space between words, so that they compare however they're lined up.
+fn lines_of(report: Str) -> List<Text> { report.lines().map(line => line.words().list().join(" ")) }
+
+// Reads back which trips share a bus, and expects each of these trips to be there once.
+fn blocks_in(report: Str, trips: [Trip]) -> List<List<Trip>> {
+  var blocks = List<List<Trip>>()
+  for line in lines_of(report) {
+    if line.starts_with("Block") { blocks.push([]) }
+    for trip in trips {
+      if line.contains(" trip {trip.id} ") { blocks[blocks.size - 1].push(trip) }
     }
   }
 
-  write_file("one", style.write(files[0]))
-  write_file("two", style.write(files[1]))
-  write_file("deadheads", style.write(drives))
-  write_file("layovers", style.write(pauses))
+  expect blocks.flat_map(block => block.map(trip => trip.id)).sorted()
+    == trips.map(trip => trip.id).sorted()
+  blocks
 }
 
-// The line of the report for something that takes these times, with single spaces.
-fn line_for(start: Int, end: Int, what: Str) -> Text {
-  "{written_time(start)} {written_time(end)} {(end - start) / 60} min {what}"
+fn written_length(length: Int) -> Text {
+  seconds = if length % 60 == 0 { "" } else { " {length % 60} s" }
+  "{(length / 60).with_commas()} min{seconds}"
 }
 
-// What the report should say of a bus that runs these trips, and how many minutes it drives empty.
+fn heading_for(number: Int, start: Int, end: Int, trip_count: Int, empty: Int) -> Text {
+  span = "{written_time(start)} to {written_time(end)}"
+  "Block {number}: {span}, {trip_count.with_noun("trip")}, {written_length(empty)} empty"
+}
+
+// The report's line for this, or none if it takes no time and goes nowhere.
+fn line_for(what: Str, from: Str, start: Int, to: Str, end: Int) -> Text? {
+  if start == end and from == to { return none }
+  place = if what is "layover" | "wait" | "parked" { "at {from}" } else { "{from} -> {to}" }
+  "{written_time(start)} {written_time(end)} {written_length(end - start)} {what} {place}"
+}
+
+fn fleet_line_for(buses: Int, trip_count: Int, empty: Int) -> Text {
+  totals = "{trip_count.with_noun("trip")}, {written_length(empty)} empty"
+  "Minimum fleet: {buses.with_noun("bus", "buses")} for {totals}"
+}
+
+// What the report should say of a bus that runs these trips, and how long it drives empty.
 fn expected_block(day: Day, number: Int, block: [Trip]) -> (List<Text>, Int) {
-  var lines = List<Text>(), empty = 0
+  var lines = List<Text?>(), empty = 0
   for at, trip in block {
-    if at > 0 {
-      last = block[at - 1]
-      expect day.may_follow(last, trip)
-      (from, to) = (model.place_number(last.to), model.place_number(trip.from))
-      leaves = last.end + (day.layovers[from] else day.default_layover) * 1800
-      arrives = leaves + (day.deadheads[from][to] else 0) * 1800
-      if leaves > last.end {
-        lines.push(line_for(last.end, leaves, "layover at {last.to}"))
-      }
-
-      if arrives > leaves or from != to {
-        lines.push(line_for(leaves, arrives, "empty run {last.to} -> {trip.from}"))
-      }
-
-      if trip.start > arrives {
-        lines.push(line_for(arrives, trip.start, "wait at {trip.from}"))
-      }
-
-      empty += (arrives - leaves) / 60
-    }
-
-    lines.push(line_for(trip.start, trip.end, "trip {trip.id} {trip.from} -> {trip.to}"))
+    lines.push(line_for("trip {trip.id}", trip.from, trip.start, trip.to, trip.end))
+    next = block.get(at + 1) else break
+    expect day.may_follow(trip, next)
+    (from, to) = (model.place_number(trip.to), model.place_number(next.from))
+    leaves = trip.end + (day.layovers[from] else day.default_layover) * 1800
+    arrives = leaves + (day.deadheads[from][to] else 0) * 1800
+    lines.push(line_for("layover", trip.to, trip.end, trip.to, leaves))
+    lines.push(line_for("empty run", trip.to, leaves, next.from, arrives))
+    lines.push(line_for("wait", next.from, arrives, next.from, next.start))
+    empty += arrives - leaves
   }
 
-  span = "{written_time(block[0].start)} to {written_time(block[block.size - 1].end)}"
-  lines.insert(0, "Block {number}: {span}, {block.size.with_noun("trip")}, {empty} min empty")
-  (lines, empty)
+  heading = heading_for(number, block[0].start, block[block.size - 1].end, block.size, empty)
+  ([heading] + lines.filter_map(line => line), empty)
 }
 
 // Only the choice of which trips share a bus is taken from the output.
 test "any day's files give the report that the model expects" (rules: Day, seed: u64, style: Style)
     with scenarios {
   day = rules.with_random_trips(seed, 8)
-  day_trips = day.timetable().trips
   with_command(() => {
-    write_day(day, style)
-    outcome = run_command(
-      "one two --deadheads deadheads --layovers layovers --layover {day.default_layover * 30}"
-    )
+    outcome = run_command(write_day(in_two_files(day), day.travel(), style, model.Place.all))
     expect outcome.exit_code == 0
 
-    printed = outcome.stdout.lines().map(line => line.words().list().join(" "))
-    var blocks = List<List<Trip>>()
-    for line in printed {
-      if line.starts_with("Block") { blocks.push([]) }
-      for trip in day_trips {
-        if line.contains(" trip {trip.id} ") { blocks[blocks.size - 1].push(trip) }
-      }
-    }
-
-    expect blocks.flat_map(block => block.map(trip => trip.id)).sorted()
-      == day_trips.map(trip => trip.id).sorted()
+    blocks = blocks_in(outcome.stdout, day.timetable().trips)
     expect blocks.map(block => block[0].start).is_sorted()
 
     var expected = List<Text>(), total_empty = 0
@@ -658,8 +689,8 @@ test "any day's files give the report that the model expects" (rules: Day, seed:
       total_empty += empty
     }
 
-    buses = day.fleet_by_trying_all().with_noun("bus", "buses")
-    expect printed == expected + ["Minimum fleet: {buses} for 8 trips, {total_empty} min empty"]
+    expected.push(fleet_line_for(day.fleet_by_trying_all(), 8, total_empty))
+    expect lines_of(outcome.stdout) == expected
   })
 }
 
@@ -670,11 +701,12 @@ test "any day's files give the dead ends that the model expects" (
   style: Style,
 ) with scenarios {
   day = rules.with_random_trips(seed, each(1..=4))
-  files = trip_files(day)
+  files = in_two_files(day)
   without_drives = Day { ..day, deadheads: [[none; 3]; 3] }
   with_command(() => {
-    write_day(day, style)
-    expect run_command("two one").stderr == without_drives.dead_end_warnings(files[1] + files[0])
+    arguments = write_day(files, day.travel(), style, model.Place.all)
+    expect run_command("trips2 trips1").stderr
+      == without_drives.dead_end_warnings(files[1] + files[0])
 
     unused = model.Place.all.filter(
       place => day.trips.all(trip => trip.from != place and trip.to != place)
@@ -687,8 +719,7 @@ test "any day's files give the dead ends that the model expects" (
     }
 
     write_file("layovers", "place,minutes\na,5\nb,5\nc,5\n")
-    expect run_command("one two --deadheads deadheads --layovers layovers").stderr
-      == unknown + day.dead_end_warnings(files[0] + files[1])
+    expect run_command(arguments).stderr == unknown + day.dead_end_warnings(files[0] + files[1])
   })
 }
 
@@ -991,70 +1022,34 @@ test "with a depot, the latest trips and the longest drives are scheduled" with 
     )
 }
 
-fn write_depot_day(listed: [Trip], travel: Travel) -> Text {
-  var rows = "trip,from,start,to,end\n", drives = "from,to,minutes\n", pauses = "place,minutes\n"
-  for trip in listed {
-    rows.add("{trip.id},{trip.from},{signed_time(trip.start)},{trip.to},{signed_time(trip.end)}\n")
-  }
-
-  for from, times in travel.deadheads {
-    for to, time in times { drives.add("{from},{to},{time / 60}\n") }
-  }
-
-  for place, time in travel.layovers { pauses.add("{place},{time / 60}\n") }
-  write_file("trips", rows)
-  write_file("deadheads", drives)
-  write_file("layovers", pauses)
-
-  given = depot_model.depot_of(travel)
-  parking = if given.park_after is some(time) { " --park-after {time / 60}" } else { "" }
-  "--layover {travel.default_layover / 60} --depot {given.place}{parking}"
-}
-
-fn signed_time(time: Int) -> Text {
-  (sign, size) = (if time < 0 { "-" } else { "" }, time.abs())
-  seconds = if size % 60 == 0 { "" } else { ":{(size % 60).zero_pad(2)}" }
-  "{sign}{(size / 3600).zero_pad(2)}:{(size / 60 % 60).zero_pad(2)}{seconds}"
-}
-
-// The report's line for this, with single spaces, or none if it takes no time and goes nowhere.
-fn depot_line(what: Str, from: Str, start: Int, to: Str, end: Int) -> Text? {
-  if start == end and from == to { return none }
-  seconds = if (end - start) % 60 == 0 { "" } else { " {(end - start) % 60} s" }
-  length = "{((end - start) / 60).with_commas()} min{seconds}"
-  place = if what is "layover" | "wait" | "parked" { "at {from}" } else { "{from} -> {to}" }
-  "{signed_time(start)} {signed_time(end)} {length} {what} {place}"
-}
-
 fn expected_depot_block(travel: Travel, number: Int, block: [Trip]) -> List<Text> {
   yard = depot_model.depot_of(travel).place
   (first, last) = (block[0], block[block.size - 1])
   start = first.start - depot_model.pull_out(travel, first)
   end = last.end + depot_model.pull_in(travel, last)
   (_, empty) = depot_model.cost_of(travel, [copy block]) else panic("the block can't be run")
-  totals = "{block.size.with_noun("trip")}, {empty / 60} min empty"
   var lines = List<Text?>()
-  lines.push("Block {number}: {signed_time(start)} to {signed_time(end)}, {totals}")
-  lines.push(depot_line("pull-out", yard, start, first.from, first.start))
+  lines.push(heading_for(number, start, end, block.size, empty))
+  lines.push(line_for("pull-out", yard, start, first.from, first.start))
   for at, trip in block {
-    lines.push(depot_line("trip {trip.id}", trip.from, trip.start, trip.to, trip.end))
+    lines.push(line_for("trip {trip.id}", trip.from, trip.start, trip.to, trip.end))
     next = block.get(at + 1) else break
     way = depot_model.connection(travel, trip, next) else panic("the block can't be run")
     leaves = depot_model.end_of_layover(travel, trip)
-    lines.push(depot_line("layover", trip.to, trip.end, trip.to, leaves))
+    lines.push(line_for("layover", trip.to, trip.end, trip.to, leaves))
     if way.is_through_depot {
       arrives = leaves + depot_model.pull_in(travel, trip)
       leaves_again = next.start - depot_model.pull_out(travel, next)
-      lines.push(depot_line("pull-in", trip.to, leaves, yard, arrives))
-      lines.push(depot_line("parked", yard, arrives, yard, leaves_again))
-      lines.push(depot_line("pull-out", yard, leaves_again, next.from, next.start))
+      lines.push(line_for("pull-in", trip.to, leaves, yard, arrives))
+      lines.push(line_for("parked", yard, arrives, yard, leaves_again))
+      lines.push(line_for("pull-out", yard, leaves_again, next.from, next.start))
     } else {
-      lines.push(depot_line("empty run", trip.to, leaves, next.from, leaves + way.driving))
-      lines.push(depot_line("wait", next.from, leaves + way.driving, next.from, next.start))
+      lines.push(line_for("empty run", trip.to, leaves, next.from, leaves + way.driving))
+      lines.push(line_for("wait", next.from, leaves + way.driving, next.from, next.start))
     }
   }
 
-  lines.push(depot_line("pull-in", last.to, last.end, yard, end))
+  lines.push(line_for("pull-in", last.to, last.end, yard, end))
   lines.filter_map(line => line)
 }
 
@@ -1063,21 +1058,10 @@ test "any day with a depot gives the report that the model expects" (seed: u64) 
   (day, travel) = depot_model.random_day(seed, 8)
   listed = day.trips.reversed()
   with_command(() => {
-    options = write_depot_day(listed, travel)
-    outcome = run_command("trips --deadheads deadheads --layovers layovers {options}")
+    outcome = run_command(write_day([listed], travel))
     expect outcome.exit_code == 0
 
-    printed = outcome.stdout.lines().map(line => line.words().list().join(" "))
-    var blocks = List<List<Trip>>()
-    for line in printed {
-      if line.starts_with("Block") { blocks.push([]) }
-      for trip in listed {
-        if line.contains(" trip {trip.id} ") { blocks[blocks.size - 1].push(trip) }
-      }
-    }
-
-    expect blocks.flat_map(block => block.map(trip => trip.id)).sorted()
-      == listed.map(trip => trip.id).sorted()
+    blocks = blocks_in(outcome.stdout, listed)
     expect blocks
       .map(block => {
         position = listed.find(block[0]) else panic("it's one of those listed")
@@ -1091,8 +1075,7 @@ test "any day with a depot gives the report that the model expects" (seed: u64) 
     }
 
     (buses, empty) = depot_model.least_cost_by_trying_all(travel, day.trips)
-    totals = "8 trips, {(empty / 60).with_commas()} min empty"
-    expect printed == expected + ["Minimum fleet: {buses.with_noun("bus", "buses")} for {totals}"]
+    expect lines_of(outcome.stdout) == expected + [fleet_line_for(buses, 8, empty)]
   })
 }
 
@@ -1296,13 +1279,13 @@ fn word_with_am_pm(word: Str) -> Text {
     else => " (+{days} days)"
   }
 
-  "{signed_time(time).trim_prefix("0")} {half}{day}"
+  "{written_time(time).trim_prefix("0")} {half}{day}"
 }
 
 fn expect_only_times_to_change(arguments: Str) {
   (usual, changed) = (run_command(arguments), run_command("{arguments} --am-pm"))
   expect usual.exit_code == 0 and changed.exit_code == 0 and changed.stderr == usual.stderr
-  expect changed.stdout.lines().map(line => line.words().list().join(" "))
+  expect lines_of(changed.stdout)
     == usual.stdout.lines().map(line => line.words().map(word_with_am_pm).join(" "))
 }
 
@@ -1311,9 +1294,9 @@ test "on any day, --am-pm changes only how the times are written" (
   seed: u64,
   style: Style,
 ) with scenarios {
+  day = rules.with_random_trips(seed, each(2, 8))
   with_command(() => {
-    write_day(rules.with_random_trips(seed, each(2, 8)), style)
-    expect_only_times_to_change("one two --deadheads deadheads --layovers layovers")
+    expect_only_times_to_change(write_day(in_two_files(day), day.travel(), style, model.Place.all))
   })
 }
 
@@ -1323,8 +1306,5 @@ test "on any day with a depot, --am-pm changes only how the times are written" (
   (day, travel) = depot_model.random_day(seed, 8)
   shift = each(0, 11, 23, 47) * 3600
   listed = day.trips.map(trip => Trip { ..trip, start: trip.start + shift, end: trip.end + shift })
-  with_command(() => {
-    options = write_depot_day(listed, travel)
-    expect_only_times_to_change("trips --deadheads deadheads --layovers layovers {options}")
-  })
+  with_command(() => { expect_only_times_to_change(write_day([listed], travel)) })
 }
