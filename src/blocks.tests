@@ -28,7 +28,7 @@ test "any day's blocks can be run, and are as few as the textbook algorithm's" (
   expect checked_fleet(day) == day.fleet_by_matching()
 }
 
-fn trip(from: Str, start: Str, to: Str, end: Str) -> Trip {
+fn timed_trip(from: Str, start: Str, to: Str, end: Str) -> Trip {
   (some(start_time), some(end_time)) =
     (clock.parse_time(start), clock.parse_time(end)) else panic("not a time")
   Trip { id: start, from, start: start_time, to, end: end_time }
@@ -43,19 +43,22 @@ test "no trips need no buses" { expect blocks_of([]).is_empty() }
 test "the layover and the deadhead both have to fit, to the second" {
   var travel = Travel { default_layover: 300 }
   travel.deadheads["B"] = Map.of_pairs([("C", 600)])
-  first = trip("A", "6:00", "B", "7:00")
-  expect blocks_of([first, trip("C", "7:15:00", "A", "8:00")], travel) == [[0, 1]]
-  expect blocks_of([first, trip("C", "7:14:59", "A", "8:00")], travel) == [[0], [1]]
+  first = timed_trip("A", "6:00", "B", "7:00")
+  expect blocks_of([first, timed_trip("C", "7:15:00", "A", "8:00")], travel) == [[0, 1]]
+  expect blocks_of([first, timed_trip("C", "7:14:59", "A", "8:00")], travel) == [[0], [1]]
 }
 
 test "no wait is long enough if the travel time is missing" {
-  expect blocks_of([trip("A", "6:00", "B", "7:00"), trip("C", "900:00", "A", "901:00")]).size == 2
+  expect blocks_of([
+    timed_trip("A", "6:00", "B", "7:00"),
+    timed_trip("C", "900:00", "A", "901:00"),
+  ]).size == 2
 }
 
 test "a trip after midnight follows the evening, and never leads to the morning" {
-  owl = trip("B", "25:10", "C", "25:40")
-  expect blocks_of([owl, trip("A", "23:00", "B", "23:50")]) == [[0, 1]]
-  expect blocks_of([owl, trip("C", "6:00", "A", "7:00")]) == [[0], [1]]
+  owl = timed_trip("B", "25:10", "C", "25:40")
+  expect blocks_of([owl, timed_trip("A", "23:00", "B", "23:50")]) == [[0, 1]]
+  expect blocks_of([owl, timed_trip("C", "6:00", "A", "7:00")]) == [[0], [1]]
 }
 
 test "no bus drives empty if the fleet is as small without that" (rules: Day, seed: u64) {

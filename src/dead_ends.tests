@@ -1,10 +1,11 @@
-fn trip(id: Str, from: Str, hour: u8, to: Str) -> Trip {
-  Trip { id, from, start: Int(hour) * 3600, to, end: Int(hour) * 3600 + 1800 }
-}
+import ./samples { trip, zero_minute_deadheads }
 
 fn found_in(trips: List<Trip>, drives: [(Str, Str)] = []) -> List<Text> {
-  var travel = Travel { layovers: Map.of_pairs([("A", 60), ("B", 60)]) }
-  for (from, to) in drives { travel.deadheads.get_or_insert(from, Map())[to] = 0 }
+  travel = Travel {
+    deadheads: zero_minute_deadheads(drives),
+    layovers: Map.of_pairs([("A", 60), ("B", 60)]),
+  }
+
   timetable = Timetable.of(trips)
   dead_ends(timetable, travel).map(found => {
     named = timetable.trips[found.trip]

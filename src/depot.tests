@@ -1,13 +1,9 @@
 import ./depot_model
+import ./samples { trip, zero_minute_deadheads }
 import ./timetable { Depot }
 
-fn trip(id: Str, from: Str, hour: u8, to: Str) -> Trip {
-  Trip { id, from, start: Int(hour) * 3600, to, end: Int(hour) * 3600 + 1800 }
-}
-
 fn missing_in(trips: List<Trip>, drives: [(Str, Str)] = []) -> Text? {
-  var travel = Travel { depot: Depot { place: "G" } }
-  for (from, to) in drives { travel.deadheads.get_or_insert(from, Map())[to] = 0 }
+  travel = Travel { deadheads: zero_minute_deadheads(drives), depot: Depot { place: "G" } }
   timetable = Timetable.of(trips)
   missing = try missing_drive(timetable, travel)
   "{missing.from} to {missing.to} ({timetable.trips[missing.trip].id})"
