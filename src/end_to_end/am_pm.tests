@@ -166,6 +166,25 @@ test "with --am-pm, a pull-out before 0:00 can't be taken for one that evening" 
   ) == CommandResult { stdout }
 }
 
+test "with --am-pm, one block can run from the day before to two days after" with scenarios {
+  rows = "owl,A,0:10,A,0:50\nlate,A,24:00,A,25:10\nlong,A,47:30,A,47:50\n"
+  deadheads = "Garage,A,20\nA,Garage,20\n"
+  stdout = """
+    Block 1: 11:50 pm (-1 day) to 12:10 am (+2 days), 3 trips, 40 min empty
+      11:50 pm (-1 day)            12:10 am     20 min  pull-out   Garage -> A
+               12:10 am            12:50 am     40 min  trip owl   A -> A
+               12:50 am   12:00 am (+1 day)  1,390 min  wait       at A
+      12:00 am (+1 day)    1:10 am (+1 day)     70 min  trip late  A -> A
+       1:10 am (+1 day)   11:30 pm (+1 day)  1,340 min  wait       at A
+      11:30 pm (+1 day)   11:50 pm (+1 day)     20 min  trip long  A -> A
+      11:50 pm (+1 day)  12:10 am (+2 days)     20 min  pull-in    A -> Garage
+
+    Minimum fleet: 1 bus for 3 trips, 40 min empty
+
+    """
+  expect run_day(rows, deadheads, options: "--depot Garage --am-pm") == CommandResult { stdout }
+}
+
 test "4:35 pm in a trip file is the same mistake with or without --am-pm" with scenarios {
   rows = "1,A,6:00,A,7:00\n2,A,4:35 pm,A,17:15"
   outcome = run_day(rows, deadheads: "", options: "--am-pm")

@@ -251,6 +251,25 @@ test "the depot may be a terminal, and a pull-out may leave before 0:00" with sc
     == CommandResult { stdout }
 }
 
+test "a time from a place to itself is driven, even at the depot" with scenarios {
+  rows = "1,Garage,6:00,A,6:30\n2,A,6:40,Garage,7:10\n"
+  deadheads = "Garage,Garage,3\nA,A,2\nGarage,A,20\nA,Garage,20\n"
+  stdout = """
+    Block 1: 05:57 to 07:13, 2 trips, 8 min empty
+      05:57  06:00   3 min  pull-out   Garage -> Garage
+      06:00  06:30  30 min  trip 1     Garage -> A
+      06:30  06:35   5 min  layover    at A
+      06:35  06:37   2 min  empty run  A -> A
+      06:37  06:40   3 min  wait       at A
+      06:40  07:10  30 min  trip 2     A -> Garage
+      07:10  07:13   3 min  pull-in    Garage -> Garage
+
+    Minimum fleet: 1 bus for 2 trips, 8 min empty
+
+    """
+  expect run_day(rows, deadheads, options: "--layover 5 --depot Garage") == CommandResult { stdout }
+}
+
 test "with a depot, the latest trips and the longest drives are scheduled" with scenarios {
   rows = "first,A,0:00,A,0:01\nlast,A,1193046:00,A,1193046:28:15"
   deadheads = "G,A,71582788\nA,G,71582788"

@@ -33,6 +33,33 @@ test "the example's blocks" with scenarios {
   })
 }
 
+test "a bus takes the longer drive if that saves a bus" with scenarios {
+  rows = """
+    east,Hub,6:00,East,6:30
+    west,Hub,6:05,West,6:35
+    first,North,7:00,Hub,7:30
+    second,South,7:05,Hub,7:35
+    """
+  deadheads = "East,North,5\nEast,South,20\nWest,North,10\n"
+  stdout = """
+    Block 1: 06:00 to 07:35, 2 trips, 20 min empty
+      06:00  06:30  30 min  trip east    Hub -> East
+      06:30  06:50  20 min  empty run    East -> South
+      06:50  07:05  15 min  wait         at South
+      07:05  07:35  30 min  trip second  South -> Hub
+
+    Block 2: 06:05 to 07:30, 2 trips, 10 min empty
+      06:05  06:35  30 min  trip west   Hub -> West
+      06:35  06:45  10 min  empty run   West -> North
+      06:45  07:00  15 min  wait        at North
+      07:00  07:30  30 min  trip first  North -> Hub
+
+    Minimum fleet: 2 buses for 4 trips, 30 min empty
+
+    """
+  expect run_day(rows, deadheads) == CommandResult { stdout }
+}
+
 test "a deadhead that takes time isn't driven if those of 0 minutes are enough" with scenarios {
   rows = "1,X,6:00,A,7:00\n2,X,6:00,B,7:01\n3,A,7:30,X,8:00\n4,C,7:30,X,8:00\n"
   stdout = """

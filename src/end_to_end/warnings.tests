@@ -13,6 +13,25 @@ test "a misspelled place gets a warning, and the blocks are still printed" with 
   })
 }
 
+test "places with no trip share one warning, in order, and the other layovers apply"
+    with scenarios {
+  rows = "1,A,6:00,B,6:30\n2,B,6:30,A,7:00\n3,A,7:09:59,A,7:40\n"
+  stdout = """
+    Block 1: 06:00 to 07:00, 2 trips, 0 min empty
+      06:00  06:30  30 min  trip 1  A -> B
+      06:30  07:00  30 min  trip 2  B -> A
+
+    Block 2: 07:09:59 to 07:40, 1 trip, 0 min empty
+      07:09:59  07:40  30 min 1 s  trip 3  A -> A
+
+    Minimum fleet: 2 buses for 3 trips, 0 min empty
+
+    """
+  stderr = "blocks: warning: no trip starts or ends at \"Pier\", \"Zoo\"\n"
+  expect run_day(rows, layovers: "B,0\nZoo,5\nPier,5\n", options: "--layover 10")
+    == CommandResult { stdout, stderr }
+}
+
 test "two places that look the same get a warning, and stay apart" with scenarios {
   (composed, decomposed) = ("Caf\u{e9}", "Cafe\u{301}")
   outcome = run_day("1,A,6:00,{composed},7:00\n2,{decomposed},8:00,A,9:00")
