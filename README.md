@@ -246,7 +246,7 @@ same way if one didn't.
   That proof stops at the table's cells. Lining them up is left to a library, and is only tested.
   So is spelling that doesn't change a time's meaning, such as a leading zero or seconds of `:00`.
 
-**Proved about places that nothing leads to or from** (src/dead_ends.stet against src/rules.stet):
+**Proved about places that nothing leads to or from** (src/warnings/dead_ends.stet against src/rules.stet):
 
 - Every such place is found, once, and no other. Each comes with its earliest trip, and they're in
   the order of those trips, with a trip's start before its end.

@@ -7,14 +7,14 @@ import io
 import system
 import ./blocks { build_blocks }
 import ./clock { Notation }
-import ./dead_ends { DeadEnd, dead_ends }
 import ./depot { missing_drive }
 import ./input { TripList }
 import ./layouts { are_deadheads_of, are_layovers_of, are_trips_of }
 import ./report { report }
 import ./rows { Mistake, Sheet }
 import ./rules { has_depot_drives }
-import ./timetable { Depot, Spelling, Timetable, Travel, Trip }
+import ./timetable { Depot, Timetable, Travel, Trip }
+import ./warnings { Warning, warnings }
 import ./workday { workday }
 
 // Chains one service day's trips into the fewest vehicle blocks. Each TRIPS file is CSV with the
@@ -146,29 +146,11 @@ fn check_depot_drives(timetable: Timetable, travel: Travel) {
   fail Failure { exit_code: 1, message: "no deadhead {drive}" }
 }
 
-// This is only a warning, since one file of deadheads may serve several timetables.
-fn warn_of_unknown(places: [Text]) {
-  if places.is_empty() { return }
-  names = places.map(place => "\"{place}\"").join(", ")
-  Log.line("blocks: warning: no trip starts or ends at {system.unquoted_line(names)}")
-}
-
-// This is only a warning too, since they may really be different places.
-fn warn_of_lookalikes(spellings: [Spelling]) {
-  names = spellings.map(spelling => "\"{spelling.place}\" (trip {spelling.trip})").join(", ")
-  Log.line(
-    "blocks: warning: these look alike, but count as different places: {system.unquoted_line(names)}"
-  )
-}
-
-// And so is this, since a bus's day may really begin or end at such a place.
-fn warn_of_dead_ends(timetable: Timetable, found: [DeadEnd]) {
+fn warn(found: [Warning]) {
   claim Log.line.calls.size == found.size
 
-  for dead_end in found {
-    (trip, side) = (timetable.trips[dead_end.trip], dead_end.side)
-    place = "{side.direction} \"{side.place_of(trip)}\" (trip {trip.id})"
-    Log.line("blocks: warning: no trip or deadhead leads {system.unquoted_line(place)}")
+  for warning in found {
+    Log.line("blocks: warning: {warning.concern.wording} {system.unquoted_line(warning.names)}")
   }
 }
 
@@ -191,12 +173,10 @@ fn run(options: Options) {
     }
   }
 
-  // The dead ends that get a warning are those of the same files, and no others.
-  claim warn_of_dead_ends.calls.size <= 1
+  // The warnings are those of the same files, and no others.
+  claim warn.calls.size <= 1
   claim before build_blocks(timetable, travel) {
-    any warn_of_dead_ends(named, found) returned _ {
-      identical(named, timetable) and found == dead_ends(timetable, travel)
-    }
+    any warn(found) returned _ { found == warnings(timetable, travel) }
   }
 
   // Nothing is printed if a file has a mistake or can't be read, or the depot lacks a drive.
@@ -221,9 +201,7 @@ fn run(options: Options) {
 
   timetable = read_timetable(options.trips)
   travel = read_travel(options)
-  warn_of_unknown(travel.unknown_places(timetable))
-  for spellings in timetable.lookalike_places() { warn_of_lookalikes(spellings) }
-  warn_of_dead_ends(timetable, dead_ends(timetable, travel))
+  warn(warnings(timetable, travel))
   check_depot_drives(timetable, travel)
   workdays = build_blocks(timetable, travel).map(block => workday(timetable, travel, block))
   notation: Notation = if options.am_pm { :twelve_hour } else { :service_day }

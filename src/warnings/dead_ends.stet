@@ -1,14 +1,11 @@
 // Finds the places that nothing leads to or from. One may be mistyped, which can cost a bus.
-import ./rules { can_follow, leads_from, leads_to }
-import ./timetable { Timetable, Travel, Trip }
+import ../rules { can_follow, leads_from, leads_to }
+import ../timetable { Timetable, Travel, Trip }
 
 // Nothing leads to the place where a trip starts, or from the place where it ends.
-pub table Side | direction: Str {
-  start        | "to"
-  end          | "from"
-}
+pub type Side = start | end
 
-pub fn Side.place_of(self, trip: Trip) -> Str {
+spec fn Side.place_of(self, trip: Trip) -> Str {
   match self {
     :start => trip.from
     :end => trip.to

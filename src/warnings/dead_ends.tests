@@ -1,4 +1,4 @@
-import ./samples { trip, zero_minute_deadheads }
+import ../samples { trip, zero_minute_deadheads }
 
 fn found_in(trips: List<Trip>, drives: [(Str, Str)] = []) -> List<Text> {
   travel = Travel {
@@ -9,7 +9,10 @@ fn found_in(trips: List<Trip>, drives: [(Str, Str)] = []) -> List<Text> {
   timetable = Timetable.of(trips)
   dead_ends(timetable, travel).map(found => {
     named = timetable.trips[found.trip]
-    "{found.side.direction} {found.side.place_of(named)} ({named.id})"
+    match found.side {
+      :start => "to {named.from} ({named.id})"
+      :end => "from {named.to} ({named.id})"
+    }
   })
 }
 
