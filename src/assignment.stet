@@ -26,7 +26,9 @@ pub fn best_assignment(choices: Choices) -> Assignment {
     prices: List.filled(count, 0),
   }
 
-  for root in reverse 0..count { assignment.apply(search(choices, assignment, root), root) }
+  for root in reverse 0..count {
+    assignment.apply(cheapest_reassignment(choices, assignment, root), root)
+  }
 
   assignment
 }
@@ -36,7 +38,8 @@ data Offer { loss: Int, end: Size }
 
 data Step { loss: Int, trip: Size }
 
-data Search {
+// The ways tried so far to give one trip a successor, by making other buses give way.
+data Reassignment {
   offers: List<Offer>,  // for each slot, the best so far
   losses: List<Int>,    // for each trip, the least that taking it would lose
   takers: List<Size>,   // for each trip that was reached, the one that it would then follow
@@ -48,14 +51,14 @@ data Search {
   last: Size? = none,
 }
 
-fn search(choices: Choices, assignment: Assignment, root: Size) -> Search {
-  var found = Search {
+fn cheapest_reassignment(choices: Choices, assignment: Assignment, root: Size) -> Reassignment {
+  var found = Reassignment {
     offers: List.filled(choices.slots.size, Offer { loss: 0, end: 0 }),
     losses: List.filled(choices.spans.size, 0),
     takers: List.filled(choices.spans.size, root),
   }
 
-  found.reach_from(root, 0, choices, assignment)
+  found.make_offers(root, 0, choices, assignment)
   while found.queue.pop(is_cheaper) is some(step) and step.loss < found.least_loss {
     if step.loss > found.losses[step.trip] { continue }
     found.visited.push(step.trip)
@@ -64,7 +67,7 @@ fn search(choices: Choices, assignment: Assignment, root: Size) -> Search {
     earlier = assignment.matching.previous[step.trip] else panic("a free trip isn't queued")
     loss = step.loss + assignment.profits[earlier]
     if loss < found.least_loss { found.end_at(step.trip, loss) }
-    found.reach_from(earlier, loss, choices, assignment)
+    found.make_offers(earlier, loss, choices, assignment)
   }
 
   found
@@ -72,13 +75,13 @@ fn search(choices: Choices, assignment: Assignment, root: Size) -> Search {
 
 fn is_cheaper(a: Step, b: Step) -> Bool { a.loss < b.loss }
 
-fn Search.end_at(edit self, trip: Size, loss: Int) {
+fn Reassignment.end_at(edit self, trip: Size, loss: Int) {
   @least_loss = loss
   @last = trip
 }
 
 // Tries each successor of `earlier`, whose bus it costs `freeing` to free.
-fn Search.reach_from(
+fn Reassignment.make_offers(
   edit self,
   earlier: Size,
   freeing: Int,
@@ -112,7 +115,7 @@ fn Search.reach_from(
 }
 
 // Raises the prices of the trips that were in demand, and makes the links that the search found.
-fn Assignment.apply(edit self, found: Search, root: Size) {
+fn Assignment.apply(edit self, found: Reassignment, root: Size) {
   @profits[root] = -found.least_loss
   for trip in found.visited {
     rise = found.least_loss - found.losses[trip]

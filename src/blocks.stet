@@ -10,8 +10,8 @@ import ./rules {
   has_each_trip_once, has_least_empty_time, is_fewest, is_schedule, needed_drive, needed_pull_in,
   needed_pull_out, times_run, total_empty_time,
 }
-import ./savings { Drives, round_trip, savings }
-import ./search { is_dead_end, is_freed, is_reached }
+import ./savings { DepotDrives, round_trip, savings }
+import ./search { is_exhausted, is_freed, is_reached }
 import ./solver
 import ./timetable { Timetable, Travel, Trip }
 
@@ -46,7 +46,7 @@ pub fn build_blocks(timetable: Timetable, travel: Travel) -> List<List<Size>> {
   }
 
   // No block is empty, and they're in the order that they start.
-  claim is_in_order(result, timetable.trips, travel)
+  claim are_in_starting_order(result, timetable.trips, travel)
 
   blocks = if travel.depot is none {
     fewest_blocks(timetable, travel)
@@ -67,7 +67,7 @@ spec fn has_time(travel: Travel, from: Text, to: Text) -> Bool {
 
 // A block starts with its pull-out, if it has one. Those that tie are in the order of their first
 // trips.
-spec fn is_in_order(blocks: [List<Size>], trips: [Trip], travel: Travel) -> Bool {
+spec fn are_in_starting_order(blocks: [List<Size>], trips: [Trip], travel: Travel) -> Bool {
   (every block in blocks { block.size > 0 and block[0] < trips.size })
     and every at in 1..blocks.size {
       (a, b) = (blocks[at - 1][0], blocks[at][0])
@@ -83,7 +83,7 @@ spec fn start_of_day(trip: Trip, travel: Travel) -> Int {
 fn fewest_blocks(timetable: Timetable, travel: Travel) -> List<List<Size>> {
   proved require travel.depot is none
   claim is_schedule(result, timetable.trips, travel)
-    and is_in_order(result, timetable.trips, travel)
+    and are_in_starting_order(result, timetable.trips, travel)
   claim is_fewest(result.size, timetable.trips, travel)
   claim drives_only_if_needed(result, timetable.trips, travel)
 
@@ -112,18 +112,20 @@ fn fewest_blocks(timetable: Timetable, travel: Travel) -> List<List<Size>> {
 fn blocks_from_depot(timetable: Timetable, travel: Travel) -> List<List<Size>> {
   proved require travel.depot is not none and has_depot_drives(timetable.trips, travel)
   claim is_schedule(result, timetable.trips, travel)
-    and is_in_order(result, timetable.trips, travel)
+    and are_in_starting_order(result, timetable.trips, travel)
   claim is_fewest(result.size, timetable.trips, travel)
   claim has_least_empty_time(result, timetable.trips, travel)
 
-  drives = Drives.of(timetable, travel)
+  drives = DepotDrives.of(timetable, travel)
   assignment = best_assignment(savings(timetable, travel, drives))
   if not is_best(assignment, timetable, travel, drives) {
     panic("the search ended with a schedule that couldn't be shown to be the best")
   }
 
   var blocks = chain(assignment.matching)
-  blocks.sort_by_int(block => Int(timetable.trips[block[0]].start) - drives.pull_outs[block[0]])
+  blocks.sort_by_int(
+    block => Int(timetable.trips[block[0]].start) - drives.pull_out_times[block[0]]
+  )
   proof is_cheapest(blocks, timetable.trips, travel, assignment, drives.worth_of_bus)
   blocks
 }

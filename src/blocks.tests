@@ -114,7 +114,7 @@ fn checked_cost(timetable: Timetable, travel: Travel) -> depot_model.Cost {
   expect blocks
     .map(block => {
       first = trips[block[0]]
-      (first.start - depot_model.pull_out(travel, first), first.start, block[0])
+      (first.start - depot_model.pull_out_time(travel, first), first.start, block[0])
     })
     .is_sorted()
 

@@ -6,7 +6,7 @@ import ./assignment { Assignment }
 import ./clock { Seconds }
 import ./depot { choose_way }
 import ./rules { can_follow, driving_through_depot, empty_between }
-import ./savings { Drives }
+import ./savings { DepotDrives }
 import ./timetable { Timetable, Travel, Trip }
 
 // What it's worth that one bus runs both trips, if it can, where a bus itself is worth `worth`.
@@ -61,7 +61,7 @@ pub fn is_best(
   assignment: Assignment,
   timetable: Timetable,
   travel: Travel,
-  drives: Drives,
+  drives: DepotDrives,
 ) -> Bool {
   proved require drives.are_for(timetable, travel)
   claim if result {
@@ -95,7 +95,7 @@ fn has_best_link(
   at: Size,
   timetable: Timetable,
   travel: Travel,
-  drives: Drives,
+  drives: DepotDrives,
   origins: [Size],
   directs: [Seconds?],
 ) -> Bool {
@@ -114,7 +114,8 @@ fn has_best_link(
     (Int(trips[at].end) + travel.layover(trips[at].to), travel.depot?.park_after)
   var is_accounted_for = successor is none and profit == 0
   for next in at + 1..trips.size {
-    (direct, through) = (directs[origins[next]], Int(drives.pull_ins[at]) + drives.pull_outs[next])
+    (direct, through) =
+      (directs[origins[next]], Int(drives.pull_in_times[at]) + drives.pull_out_times[next])
     way = choose_way(trips[next].start - ready, direct, through, park_after) else continue
     saved = if way is :direct and direct is some(drive) { through - drive } else { 0 }
     surplus = profit + assignment.prices[next] - drives.worth_of_bus - saved

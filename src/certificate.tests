@@ -18,7 +18,12 @@ fn passes(links: [(Size, Size)], take profits: List<Int>, take prices: List<Int>
 
   var matching = Matching.new(3)
   for (earlier, later) in links { matching.add(Link { earlier, later }) }
-  is_best(Assignment { matching, profits, prices }, timetable, travel, Drives.of(timetable, travel))
+  is_best(
+    Assignment { matching, profits, prices },
+    timetable,
+    travel,
+    DepotDrives.of(timetable, travel),
+  )
 }
 
 const bus = 6 * 300 + 1
@@ -33,6 +38,6 @@ test "the check refuses a bus too many, more driving, or a link that can't be ma
 
 test "the check passes what the search finds" (seed: u64) {
   (timetable, travel) = depot_model.random_day(seed, 40)
-  drives = Drives.of(timetable, travel)
+  drives = DepotDrives.of(timetable, travel)
   expect is_best(best_assignment(savings(timetable, travel, drives)), timetable, travel, drives)
 }

@@ -6,14 +6,14 @@ import ./rules {
 import ./timetable { Timetable, Travel, Trip }
 
 // The drive from the depot to the trip's start. It's none if it's missing, or there's no depot.
-pub fn pull_out(travel: Travel, trip: Trip) -> Seconds? {
+pub fn pull_out_time(travel: Travel, trip: Trip) -> Seconds? {
   claim result == needed_pull_out(travel, trip)
 
   travel.deadhead((try travel.depot).place, trip.from)
 }
 
 // The drive from the trip's end to the depot.
-pub fn pull_in(travel: Travel, trip: Trip) -> Seconds? {
+pub fn pull_in_time(travel: Travel, trip: Trip) -> Seconds? {
   claim result == needed_pull_in(travel, trip)
 
   travel.deadhead(trip.to, (try travel.depot).place)
@@ -28,11 +28,11 @@ pub fn missing_drive(timetable: Timetable, travel: Travel) -> MissingDrive? {
 
   depot = try travel.depot
   for at, trip in timetable.trips {
-    if pull_out(travel, trip) is none {
+    if pull_out_time(travel, trip) is none {
       return MissingDrive { from: depot.place, to: trip.from, trip: at }
     }
 
-    if pull_in(travel, trip) is none {
+    if pull_in_time(travel, trip) is none {
       return MissingDrive { from: trip.to, to: depot.place, trip: at }
     }
   }
@@ -61,7 +61,7 @@ pub fn way_between(travel: Travel, earlier: Trip, later: Trip) -> Way? {
 
   spare = Int(later.start) - earlier.end - travel.layover(earlier.to)
   direct = travel.deadhead(earlier.to, later.from)
-  if pull_in(travel, earlier) is some(back) and pull_out(travel, later) is some(out) {
+  if pull_in_time(travel, earlier) is some(back) and pull_out_time(travel, later) is some(out) {
     return choose_way(spare, direct, back + out, (try travel.depot).park_after)
   }
 

@@ -51,11 +51,11 @@ pub fn drive(travel: Travel, from: Str, to: Str) -> Int? {
   if listed is none and from == to { 0 } else { listed }
 }
 
-pub fn pull_out(travel: Travel, trip: Trip) -> Int {
+pub fn pull_out_time(travel: Travel, trip: Trip) -> Int {
   drive(travel, depot_of(travel).place, trip.from) else panic("these days have every pull-out")
 }
 
-pub fn pull_in(travel: Travel, trip: Trip) -> Int {
+pub fn pull_in_time(travel: Travel, trip: Trip) -> Int {
   drive(travel, trip.to, depot_of(travel).place) else panic("these days have every pull-in")
 }
 
@@ -75,7 +75,7 @@ pub fn connection(travel: Travel, earlier: Trip, later: Trip) -> Connection? {
     ways.push(Connection { is_through_depot: false, driving })
   }
 
-  driving = pull_in(travel, earlier) + pull_out(travel, later)
+  driving = pull_in_time(travel, earlier) + pull_out_time(travel, later)
   ways.push(Connection { is_through_depot: true, driving })
   ways.retain(way => leaves + way.driving <= later.start)
   [direct, through] = ways else return ways.first()
@@ -91,7 +91,7 @@ pub type Cost = (Int, Int)
 pub fn cost_of(travel: Travel, blocks: [List<Trip>]) -> Cost? {
   var empty = 0
   for block in blocks {
-    empty += pull_out(travel, block[0]) + pull_in(travel, block[block.size - 1])
+    empty += pull_out_time(travel, block[0]) + pull_in_time(travel, block[block.size - 1])
     for at in 1..block.size {
       empty += (try connection(travel, block[at - 1], block[at])).driving
     }
@@ -126,7 +126,7 @@ pub fn least_cost_by_assignment(travel: Travel, trips: [Trip]) -> Cost {
   var costs = List<u32>()
   for earlier in trips {
     for later in trips {
-      apart = bus + pull_in(travel, earlier) + pull_out(travel, later)
+      apart = bus + pull_in_time(travel, earlier) + pull_out_time(travel, later)
       costs.push(u32(connection(travel, earlier, later)?.driving else apart))
     }
   }

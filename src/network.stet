@@ -25,7 +25,7 @@ pub type Network {
   pub readonly arrivals: List<Arrival>,            // for each trip
   pub readonly routes: List<List<Route>>,          // for each place of arrival, shortest first
 }
-  claim every board in @departures { is_in_order(board) }
+  claim every board in @departures { is_earliest_first(board) }
   claim every board in @departures {
     every departure in board { departure.trip < @arrivals.size }
   }
@@ -34,7 +34,7 @@ pub type Network {
     every route in routes { route.place < @departures.size }
   }
 
-pub spec fn is_in_order(departures: [Departure]) -> Bool {
+pub spec fn is_earliest_first(departures: [Departure]) -> Bool {
   every j in 0..departures.size {
     every i in 0..j { departures[i].start <= departures[j].start }
   }
@@ -138,7 +138,7 @@ pub fn Network.with_shortest_routes(self, count: Size) -> Network {
 // Numbers the places where trips start, and lists each one's departures.
 fn group_departures(timetable: Timetable) -> (Map<Text, Size>, List<List<Departure>>) {
   claim are_departures(result.1, timetable.trips, timetable.trips.size, result.0)
-  claim every board in result.1 { is_in_order(board) }
+  claim every board in result.1 { is_earliest_first(board) }
 
   var origins = Map<Text, Size>(), departures = List<List<Departure>>()
   for index, trip in timetable.trips {
@@ -205,7 +205,7 @@ fn route_between(from: Text, to: Text, travel: Travel, origins: Map<Text, Size>)
 
 // The position of the first departure at or after `time`, or the size if there's none.
 pub fn first_departure(departures: [Departure], time: Int) -> Size {
-  proved require is_in_order(departures)
+  proved require is_earliest_first(departures)
   claim every i, departure in departures { (i >= result) == (departure.start >= time) }
 
   departures.partition_point(departure => departure.start < time)

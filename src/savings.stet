@@ -2,41 +2,41 @@
 // always saves a bus. A direct one also saves a pull-in and a pull-out, less its own empty run.
 import ./assignment { Choices, Span }
 import ./clock { Seconds }
-import ./depot { pull_in, pull_out }
+import ./depot { pull_in_time, pull_out_time }
 import ./network { Network, first_departure }
 import ./rules { has_depot_drives, needed_pull_in, needed_pull_out }
 import ./timetable { Timetable, Travel, Trip }
 
-pub data Drives {
-  pull_outs: List<Seconds>,  // for each trip, the drive from the depot
-  pull_ins: List<Seconds>,   // and the one back
-  worth_of_bus: Int,         // more than all of those, so that no bus is added to save driving
+pub data DepotDrives {
+  pull_out_times: List<Seconds>,  // for each trip, the drive from the depot
+  pull_in_times: List<Seconds>,   // and the one back
+  worth_of_bus: Int,              // more than all of those, so that no bus is added to save driving
 }
 
-pub fn Drives.of(timetable: Timetable, travel: Travel) -> Drives {
+pub fn DepotDrives.of(timetable: Timetable, travel: Travel) -> DepotDrives {
   proved require travel.depot is not none and has_depot_drives(timetable.trips, travel)
   claim result.are_for(timetable, travel)
 
-  var drives = Drives { pull_outs: [], pull_ins: [], worth_of_bus: 1 }
+  var drives = DepotDrives { pull_out_times: [], pull_in_times: [], worth_of_bus: 1 }
   for trip in timetable.trips {
-    (some(out), some(back)) =
-      (pull_out(travel, trip), pull_in(travel, trip)) else panic("the depot has every drive")
-    drives.pull_outs.push(out)
-    drives.pull_ins.push(back)
+    (some(out), some(back)) = (pull_out_time(travel, trip), pull_in_time(travel, trip))
+      else panic("the depot has every drive")
+    drives.pull_out_times.push(out)
+    drives.pull_in_times.push(back)
     drives.worth_of_bus += Int(out) + back
   }
 
   drives
 }
 
-pub spec fn Drives.are_for(self, timetable: Timetable, travel: Travel) -> Bool {
+pub spec fn DepotDrives.are_for(self, timetable: Timetable, travel: Travel) -> Bool {
   trips = timetable.trips
   travel.depot is not none
-    and @pull_outs.size == trips.size
-    and @pull_ins.size == trips.size
+    and @pull_out_times.size == trips.size
+    and @pull_in_times.size == trips.size
     and (every at, trip in trips {
-      needed_pull_out(travel, trip) == @pull_outs[at]
-        and needed_pull_in(travel, trip) == @pull_ins[at]
+      needed_pull_out(travel, trip) == @pull_out_times[at]
+        and needed_pull_in(travel, trip) == @pull_in_times[at]
     })
     and @worth_of_bus > range_list(0, trips.size).sum(at => round_trip(at, trips, travel))
 }
@@ -50,9 +50,9 @@ pub spec fn round_trip(at: Int, trips: [Trip], travel: Travel) -> Int {
 // The slots have every trip in the order that it would pull out, and then each place's departures.
 // The trips that can follow another through the depot are a span of those, and so are the ones that
 // its bus would go to directly at each place.
-pub fn savings(timetable: Timetable, travel: Travel, drives: Drives) -> Choices {
+pub fn savings(timetable: Timetable, travel: Travel, drives: DepotDrives) -> Choices {
   (trips, worth) = (timetable.trips[..], drives.worth_of_bus)
-  leaves = List.filled_by(trips.size, trip => Int(trips[trip].start) - drives.pull_outs[trip])
+  leaves = List.filled_by(trips.size, trip => Int(trips[trip].start) - drives.pull_out_times[trip])
   var slots = List<Size>.filled_by(trips.size, trip => trip)
   slots.sort_by_int(trip => leaves[trip])
 
@@ -65,12 +65,13 @@ pub fn savings(timetable: Timetable, travel: Travel, drives: Drives) -> Choices 
 
   var all_spans = List<List<Span>>()
   for earlier, trip in trips {
-    (layover, back) = (travel.layover(trip.to), drives.pull_ins[earlier])
+    (layover, back) = (travel.layover(trip.to), drives.pull_in_times[earlier])
     ready = Int(trip.end) + layover
     var spans = List<Span>()
     for route in network.routes[network.arrivals[earlier].place] {
       (departures, offset) = (network.departures[route.place][..], first_slots[route.place])
-      (direct, through) = (route.gap - layover, Int(back) + drives.pull_outs[departures[0].trip])
+      (direct, through) =
+        (route.gap - layover, Int(back) + drives.pull_out_times[departures[0].trip])
       if through <= direct { continue }
 
       // The bus goes directly until the wait is too long, and there's also time to pull in and out.

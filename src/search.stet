@@ -30,7 +30,7 @@ pub spec fn is_explored(depths: [Size?], network: Network, trip: Int) -> Bool {
 }
 
 // The search has nowhere left to go, and hasn't reached a trip that begins a block.
-pub spec fn is_dead_end(depths: [Size?], network: Network, matching: Matching) -> Bool {
+pub spec fn is_exhausted(depths: [Size?], network: Network, matching: Matching) -> Bool {
   depths.size == matching.next.size
     and (every trip in 0..depths.size {
       if is_freed(depths, matching, trip) { is_explored(depths, network, trip) }
@@ -42,7 +42,7 @@ pub spec fn is_dead_end(depths: [Size?], network: Network, matching: Matching) -
 
 pub fn search(network: Network, matching: Matching) -> Search {
   proved require matching.next.size == network.arrivals.size
-  claim result.can_save_bus or is_dead_end(result.depths, network, matching)
+  claim result.can_save_bus or is_exhausted(result.depths, network, matching)
 
   var depths = List<Size?>.filled(network.arrivals.size, none), can_save_bus = false
 

@@ -14,7 +14,7 @@ import ./cutoffs { Cutoffs }
 import ./matching { Link, Matching }
 import ./network { Network, Route, first_departure }
 import ./pool { Pool }
-import ./search { is_dead_end, search }
+import ./search { is_exhausted, search }
 
 // The matching after step 2, and the final one.
 pub data Matchings { zero_minute: Matching, maximum: Matching }
@@ -33,7 +33,7 @@ pub fn solve(network: Network) -> Matchings {
 
 // It keeps to the network, and a search of that finds no way to save another bus.
 pub spec fn is_maximum(matching: Matching, network: Network) -> Bool {
-  matching.fits(network) and any depths: List<Size?> { is_dead_end(depths, network, matching) }
+  matching.fits(network) and any depths: List<Size?> { is_exhausted(depths, network, matching) }
 }
 
 // The best that can be done if no bus makes an empty run: each takes the next free departure from
@@ -59,7 +59,7 @@ fn match_staying_put(network: Network) -> Matching {
 fn save_with_short_drives_first(network: Network, edit matching: Matching) {
   proved require matching.next.size == network.arrivals.size
   claim matching.follows_from(old matching, network)
-  claim any depths: List<Size?> { is_dead_end(depths, network, matching) }
+  claim any depths: List<Size?> { is_exhausted(depths, network, matching) }
 
   var route_count: Size = 2
   while network.routes.any(routes => routes.size > route_count) {
@@ -74,7 +74,7 @@ fn save_with_short_drives_first(network: Network, edit matching: Matching) {
 fn save_all_buses(network: Network, edit matching: Matching) {
   proved require matching.next.size == network.arrivals.size
   claim matching.follows_from(old matching, network)
-  claim any depths: List<Size?> { is_dead_end(depths, network, matching) }
+  claim any depths: List<Size?> { is_exhausted(depths, network, matching) }
 
   loop {
     found = search(network, matching)
@@ -137,8 +137,8 @@ fn find_path(
       path.push(Link { earlier, later })
       earlier = matching.previous[later] else return path
     } else {
-      dead_end = try path.pop()
-      earlier = dead_end.earlier
+      undone = try path.pop()
+      earlier = undone.earlier
     }
   }
 }

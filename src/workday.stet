@@ -83,7 +83,7 @@ spec fn may_come_next(previous: Activity, next: Activity, travel: Travel) -> Boo
 }
 
 // The day's last pull-in leaves as its trip ends, with no layover.
-spec fn is_in_order(activities: [Activity], travel: Travel) -> Bool {
+spec fn has_allowed_sequence(activities: [Activity], travel: Travel) -> Bool {
   every at in 1..activities.size {
     if at == activities.size - 1 and activities[at].kind is :pull_in {
       activities[at - 1].kind is :trip(_)
@@ -111,7 +111,7 @@ pub fn workday(timetable: Timetable, travel: Travel, block: [Size]) -> List<Acti
   claim is_unbroken(result)
   claim has_trips(result, block, timetable.trips)
   claim every activity in result { is_as_given(activity, travel) }
-  claim is_in_order(result, travel)
+  claim has_allowed_sequence(result, travel)
   claim if result.size > 0 { has_ends(result[0], result[result.size - 1], travel) }
 
   // Its empty time is the one that `build_blocks` keeps as low as it can.

@@ -315,8 +315,8 @@ test "a missing drive to the depot comes after the warnings, which don't name th
 fn expected_depot_block(travel: Travel, number: Int, block: [Trip]) -> List<Text> {
   yard = depot_model.depot_of(travel).place
   (first, last) = (block[0], block[block.size - 1])
-  start = first.start - depot_model.pull_out(travel, first)
-  end = last.end + depot_model.pull_in(travel, last)
+  start = first.start - depot_model.pull_out_time(travel, first)
+  end = last.end + depot_model.pull_in_time(travel, last)
   (_, empty) = depot_model.cost_of(travel, [copy block]) else panic("the block can't be run")
   var lines = List<Text?>()
   lines.push(heading_for(number, start, end, block.size, empty))
@@ -328,8 +328,8 @@ fn expected_depot_block(travel: Travel, number: Int, block: [Trip]) -> List<Text
     leaves = depot_model.end_of_layover(travel, trip)
     lines.push(line_for("layover", trip.to, trip.end, trip.to, leaves))
     if way.is_through_depot {
-      arrives = leaves + depot_model.pull_in(travel, trip)
-      leaves_again = next.start - depot_model.pull_out(travel, next)
+      arrives = leaves + depot_model.pull_in_time(travel, trip)
+      leaves_again = next.start - depot_model.pull_out_time(travel, next)
       lines.push(line_for("pull-in", trip.to, leaves, yard, arrives))
       lines.push(line_for("parked", yard, arrives, yard, leaves_again))
       lines.push(line_for("pull-out", yard, leaves_again, next.from, next.start))
@@ -355,7 +355,7 @@ test "any day with a depot gives the report that the model expects" (seed: u64) 
     expect blocks
       .map(block => {
         position = listed.find(block[0]) else panic("it's one of those listed")
-        (block[0].start - depot_model.pull_out(travel, block[0]), block[0].start, position)
+        (block[0].start - depot_model.pull_out_time(travel, block[0]), block[0].start, position)
       })
       .is_sorted()
 

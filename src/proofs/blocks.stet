@@ -1,4 +1,4 @@
-// Why no schedule has fewer blocks than one whose search came to a dead end (König's theorem).
+// Why no schedule has fewer blocks than one whose search is exhausted (König's theorem).
 //
 // Score each trip 1 if the search freed its bus, less 1 if the search reached it. Whatever follows
 // a freed trip was reached, so no block that a bus can run scores more than 1. Each of our blocks
@@ -26,7 +26,7 @@ proof fn is_smallest(
 
   prove every depths: List<Size?> {
     every other: List<List<Size>> {
-      if is_dead_end(depths, network, matching) and is_schedule(other, trips, travel) {
+      if is_exhausted(depths, network, matching) and is_schedule(other, trips, travel) {
         ours.size <= other.size
       }
     }
@@ -42,7 +42,7 @@ proof fn none_is_smaller(
   network: Network,
   matching: Matching,
 ) {
-  require is_dead_end(depths, network, matching)
+  require is_exhausted(depths, network, matching)
   require has_each_trip_once(ours, depths.size), has_each_trip_once(other, depths.size)
   require every block in ours { is_chain(block, matching, depths.size) }
   require every block in other {
@@ -82,7 +82,7 @@ proof fn block_scores_at_most(
   network: Network,
   matching: Matching,
 ) {
-  require is_dead_end(depths, network, matching)
+  require is_exhausted(depths, network, matching)
   require every trip in block { trip < depths.size }
   require every at in 1..block.size { network.connects(block[at - 1], block[at]) }
   claim total(block, depths, matching)

@@ -25,7 +25,7 @@ proof fn is_smallest_with_no_empty_time(
   no_empty_time(ours, zero_minute, trips, travel)
   prove every depths: List<Size?> {
     every other: List<List<Size>> {
-      if is_dead_end(depths, zero_minute, matching)
+      if is_exhausted(depths, zero_minute, matching)
           and is_schedule(other, trips, travel)
           and total_empty_time(other, trips, travel) == 0 {
         ours.size <= other.size
