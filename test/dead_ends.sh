@@ -2,8 +2,9 @@
 # Each of 100,000 trips has two places of its own, so there are 200,000 warnings. None may be lost,
 # and the hundred trips that start in each minute have to stay in the order they were listed.
 set -eu
+. "$(dirname "$0")/helpers.sh"
 
-awk 'function clock(t) { return sprintf("%d:%02d", t / 60, t % 60) }
+awk "$awk_helpers"'
 function warn(direction, place, n) {
   print "blocks: warning: no trip or deadhead leads " direction " \"" place n "\" (trip " n ")" > "expected"
 }

@@ -2,13 +2,11 @@
 # Schedules 6,000 trips among 60 places from a depot, with every deadhead listed, and checks each row
 # of the report. The trips are scattered through the day, or crowded into its two peaks.
 set -eu
+. "$(dirname "$0")/helpers.sh"
 
 write_day() {
-  awk -v shape="$1" '
-  function clock(t) { return sprintf("%d:%02d", t / 60, t % 60) }
-  function random(n) { seed = seed * 16807 % 2147483647; return seed % n }
+  awk -v shape="$1" "$awk_helpers"'
   BEGIN {
-    seed = 1
     for (a = 0; a <= 60; a++) { x[a] = random(400); y[a] = random(400); name[a] = "P" a }
     name[60] = "Garage"
 
@@ -28,31 +26,24 @@ write_day() {
   }'
 }
 
-# It fails if that takes 30 seconds of CPU time.
-run() {
-  (ulimit -t 30 && "$PROGRAM" trips.csv --deadheads deadheads.csv --layover 5 --depot Garage "$@")
-}
+run() { run_within 30 trips.csv --deadheads deadheads.csv --layover 5 --depot Garage "$@"; }
 
 # Each bus goes from the depot and back with no gap in time or place, each drive and layover has its
 # length, each trip is run once, and the totals are right.
 check() {
-  awk -F, 'NR > 1 { print $1, $2, $3, $4, $5 }' trips.csv | sort > expected
-  awk '$5 == "trip" { sub(/^0/, "", $1); sub(/^0/, "", $2); print $6, $7, $1, $9, $2 }' "$1" |
-    sort | cmp expected -
-
-  tr -d , < "$1" | awk '
-  function minutes(text, parts) { split(text, parts, ":"); return parts[1] * 60 + parts[2] }
+  check_trips "$1"
+  tr -d , < "$1" | awk "$awk_helpers"'
   function wrong() { print "wrong: " $0; bad = 1 }
   BEGIN { while ((getline < "deadheads.csv") > 0) { split($0, row, ","); drive[row[1], row[2]] = row[3] } }
-  $1 == "Block" { blocks++; place = "Garage"; time = minutes($3); end = minutes($5); last = ""; next }
+  $1 == "Block" { blocks++; place = "Garage"; time = minutes_in($3); end = minutes_in($5); last = ""; next }
   $1 == "Minimum" { if ($3 != blocks || $8 != empty) wrong(); next }
   NF == 0 { if (place != "Garage" || time != end) wrong(); next }
   {
     from = $6 == "at" ? $NF : $(NF - 2)
-    if (from != place || minutes($1) != time || minutes($2) - time != $3) wrong()
-    if (last == "trip" && !($5 == "layover" && $3 == 5) && minutes($2) != end) wrong()
+    if (from != place || minutes_in($1) != time || minutes_in($2) - time != $3) wrong()
+    if (last == "trip" && !($5 == "layover" && $3 == 5) && minutes_in($2) != end) wrong()
     if ($5 ~ /^(empty|pull-)/) { empty += $3; if ($3 != drive[from, $NF]) wrong() }
-    place = $NF; time = minutes($2); last = $5
+    place = $NF; time = minutes_in($2); last = $5
   }
   END { exit bad }'
 }

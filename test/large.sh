@@ -2,11 +2,10 @@
 # Schedules 100,000 trips among 200 places, with a known answer. The trips are made by driving 4,000
 # buses at random, so 4,000 are enough, and all of them are on a trip at 5:30, so no fewer will do.
 set -eu
+. "$(dirname "$0")/helpers.sh"
 
-awk 'function clock(t) { return sprintf("%d:%02d", t / 60, t % 60) }
-function random(n) { seed = seed * 16807 % 2147483647; return seed % n }
+awk "$awk_helpers"'
 BEGIN {
-  seed = 1
   print "from,to,minutes" > "deadheads.csv"
   for (a = 0; a < 200; a++)
     for (k = 1; k <= 20; k++) print "P" a ",P" (a + k) % 200 "," k > "deadheads.csv"
@@ -25,19 +24,15 @@ BEGIN {
 
 "$PROGRAM" trips.csv --deadheads deadheads.csv --layover 5 > out
 tail -n 1 out | grep -F 'Minimum fleet: 4,000 buses for 100,000 trips'
-
-# Every trip is printed once, with its own times and places.
-awk -F, 'NR > 1 { print $1, $2, $3, $4, $5 }' trips.csv | sort > expected
-awk '$5 == "trip" { sub(/^0/, "", $1); sub(/^0/, "", $2); print $6, $7, $1, $9, $2 }' out | sort > printed
-cmp expected printed
+check_trips out
 
 # Each printed connection has time for the layover, and for a deadhead that's listed.
-awk 'function minutes(text, parts) { split(text, parts, ":"); return parts[1] * 60 + parts[2] }
+awk "$awk_helpers"'
 $1 == "Block" { blocks++; place = -1 }
 $5 == "trip" {
   k = (substr($7, 2) - place + 200) % 200
-  if (place >= 0 && (k > 20 || minutes($1) < free + 5 + k)) { print "impossible: " $0; bad = 1 }
-  place = substr($9, 2) + 0; free = minutes($2)
+  if (place >= 0 && (k > 20 || minutes_in($1) < free + 5 + k)) { print "impossible: " $0; bad = 1 }
+  place = substr($9, 2) + 0; free = minutes_in($2)
 }
 END { exit bad || blocks != 4000 }' out
 

@@ -1,14 +1,13 @@
 #!/bin/sh
-# A table with a deadhead for every pair of places mustn't take much longer than one with just the
-# short drives, since buses seldom need the others. It compares CPU times, so any machine will do.
+# Adding the long drives to a table of deadheads mustn't make a run much slower, since buses seldom
+# need them. Each day is timed with just its short drives, and then with one for every pair of places.
 set -eu
+. "$(dirname "$0")/helpers.sh"
 
 # write_day SHAPE TRIPS PLACES writes trips among places on a map, all the drives between them, and
 # the short ones. Trips are scattered, or run up and down lines, more often one way in each peak.
 write_day() {
-  awk -v shape="$1" -v count="$2" -v places="$3" '
-  function clock(t) { return sprintf("%d:%02d", t / 60, t % 60) }
-  function random(n) { seed = seed * 16807 % 2147483647; return seed % n }
+  awk -v shape="$1" -v count="$2" -v places="$3" "$awk_helpers"'
   function drive(a, b) { return 1 + int(sqrt((x[a] - x[b]) ^ 2 + (y[a] - y[b]) ^ 2) / 10) }
   function trip(from, start, to, minutes) {
     print "T" ++trips ",P" from "," clock(start) ",P" to "," clock(start + minutes) > "trips.csv"
@@ -18,7 +17,6 @@ write_day() {
       trip(from, t, to, drive(from, to) + 10)
   }
   BEGIN {
-    seed = 1
     for (a = 0; a < places; a++) { x[a] = random(800); y[a] = random(800) }
 
     print "from,to,minutes" > "full.csv"; print "from,to,minutes" > "short.csv"
@@ -40,18 +38,14 @@ write_day() {
   }'
 }
 
-# Prints the CPU seconds that a run with this table takes.
-seconds() {
-  ("$PROGRAM" trips.csv --deadheads "$1" --layover 5 > out 2> warnings && times > used) || exit 1
-  awk 'NR == 2 { split($1, user, /[ms]/); print user[1] * 60 + user[2] }' used
-}
+run() { "$PROGRAM" trips.csv --deadheads "$1" --layover 5 2> warnings; }
 
 code=0
 for day in 'scattered 20000 400' 'scattered 30000 100' 'lines 40000 400' 'lines 60000 100'; do
   write_day $day
-  short=$(seconds short.csv)
-  full=$(seconds full.csv)
+  short=$(cpu_seconds run short.csv)
+  full=$(cpu_seconds run full.csv)
   echo "$day: $short s with the short drives, $full s with all"
-  awk -v short="$short" -v full="$full" 'BEGIN { exit !(full <= 3 * short + 1) }' || code=1
+  is_about_as_fast "$full" "$short" || code=1
 done
 exit $code

@@ -1,14 +1,14 @@
 #!/bin/sh
 # Without a depot, a full table of deadheads takes seconds, whatever its times and its rows' order.
+# Each shape of table is timed against one of drives on a map.
 set -eu
+. "$(dirname "$0")/helpers.sh"
 
 # write_day SHAPE TRIPS writes trips that are scattered among 200 places, and all the drives between
 # those. In a corridor, every trip goes from its first half to its second. With spokes, every drive
 # goes by way of the center.
 write_day() {
-  awk -v shape="$1" -v count="$2" '
-  function clock(t) { return sprintf("%d:%02d", t / 60, t % 60) }
-  function random(n) { seed = seed * 16807 % 2147483647; return seed % n }
+  awk -v shape="$1" -v count="$2" "$awk_helpers"'
   function drive(a, b) {
     if (shape == "flat") return 20
     if (shape == "zones") return int(a / 50) == int(b / 50) ? 10 : 20
@@ -19,7 +19,6 @@ write_day() {
     if (shape == "map") return 1 + int(sqrt((x[a] - x[b]) ^ 2 + (y[a] - y[b]) ^ 2) / 10)
   }
   BEGIN {
-    seed = 1
     print "trip,from,start,to,end" > "trips.csv"
     for (n = 0; n < count; n++) {
       a = random(200); b = random(200); start = 300 + random(1200)
@@ -34,49 +33,37 @@ write_day() {
   }'
 }
 
-# run TABLE fails if it takes 40 seconds of CPU time.
-run() {
-  (ulimit -t 40 && "$PROGRAM" trips.csv --deadheads "$1" --layover 5 > out)
-}
-
-# Prints the CPU seconds that a run with this table takes.
-seconds() {
-  (run "$1" && times > used) || exit 1
-  awk 'NR == 2 { split($1, user, /[ms]/); print user[1] * 60 + user[2] }' used
-}
+run() { run_within 40 trips.csv --deadheads "$1" --layover 5; }
 
 # reorder KEY prints the table with its rows sorted by this awk expression.
 reorder() {
   head -n 1 listed.csv
-  awk -v seed=1 "NR > 1 { print ($1), \$0 }" listed.csv | sort -n | cut -d ' ' -f 2
+  awk "$awk_helpers NR > 1 { print ($1), \$0 }" listed.csv | sort -n | cut -d ' ' -f 2
 }
-
-# Prints this word of the report's last line.
-total() { tail -n 1 out | tr -d , | cut -d ' ' -f "$1"; }
 
 code=0
 for day in 'flat 4,545' 'zones 4,375' 'corridor 9,105'; do
   set -- $day
   write_day $1 100000
-  run listed.csv && grep -F "Minimum fleet: $2 buses" out || { echo "$1: failed"; code=1; }
+  run listed.csv > out && grep -F "Minimum fleet: $2 buses" out || { echo "$1: failed"; code=1; }
 done
 
 # An ordinary day sets the pace. Speed mustn't cost it more than about its 47,000 minutes empty.
 write_day map 20000
-usual=$(seconds listed.csv)
-echo "map: $usual s, $(total 8) min empty"
-[ "$(total 8)" -le 49000 ] || code=1
+usual=$(cpu_seconds run listed.csv)
+echo "map: $usual s, $(empty_minutes out) min empty"
+[ "$(empty_minutes out)" -le 49000 ] || code=1
 
 for shape in flat zones corridor bays instant spokes; do
   write_day $shape 20000
   reorder -NR > reversed.csv
-  reorder 'seed = seed * 16807 % 2147483647' > shuffled.csv
-  fleet=
+  reorder 'random(2147483647)' > shuffled.csv
+  buses=
   for order in listed reversed shuffled; do
-    taken=$(seconds $order.csv)
-    echo "$shape, $order: $taken s, $(total 3) buses"
-    awk -v usual="$usual" -v taken="$taken" 'BEGIN { exit !(taken <= 3 * usual + 1) }' || code=1
-    [ "${fleet:=$(total 3)}" = "$(total 3)" ] || code=1
+    taken=$(cpu_seconds run $order.csv)
+    echo "$shape, $order: $taken s, $(fleet out) buses"
+    is_about_as_fast "$taken" "$usual" || code=1
+    [ "${buses:=$(fleet out)}" = "$(fleet out)" ] || code=1
   done
 done
 exit $code
