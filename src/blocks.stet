@@ -1,5 +1,5 @@
 // Chains a timetable's trips into the fewest blocks, and with a depot, the least empty driving.
-part proofs/blocks, proofs/depot, proofs/driving
+part proofs/blocks, proofs/depot, proofs/driving, proofs/sums
 
 import ./assignment { Assignment, best_assignment }
 import ./certificate { is_balanced, is_best }

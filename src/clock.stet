@@ -78,10 +78,8 @@ pub spec fn minutes_in(text: [u8]) -> Int? {
 
 // Reads H:MM or H:MM:SS, where the hours may be 24 or more.
 pub fn parse_time(text: Str) -> Seconds? {
+  // The time is the one that's written, so 25:10 can't become 01:10.
   claim result == time_in(text)
-
-  // The hours are kept as they were written, so 25:10 can't become 01:10.
-  claim if result is some(time) { time / 3600 == value_of_digits(text.cut(':').0, 10) }
 
   (hours, some(rest)) = text.cut(':') else return none
   (minutes, seconds) = rest.cut(':')

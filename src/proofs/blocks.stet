@@ -20,9 +20,7 @@ proof fn is_smallest(
     every b, later in trips { network.connects(a, b) == can_follow(travel, earlier, later) }
   }
 
-  claim every other: List<List<Size>> {
-    if is_schedule(other, trips, travel) { ours.size <= other.size }
-  }
+  claim is_fewest(ours.size, trips, travel)
 
   prove every depths: List<Size?> {
     every other: List<List<Size>> {
@@ -45,10 +43,7 @@ proof fn none_is_smaller(
   require is_exhausted(depths, network, matching)
   require has_each_trip_once(ours, depths.size), has_each_trip_once(other, depths.size)
   require every block in ours { is_chain(block, matching, depths.size) }
-  require every block in other {
-    every at in 1..block.size { network.connects(block[at - 1], block[at]) }
-  }
-
+  require every block in other { keeps_to(block, network) }
   claim ours.size <= other.size
 
   prove every block in ours { total(block, depths, matching) >= 1 } by {
@@ -65,10 +60,15 @@ proof fn none_is_smaller(
   // The same total is at most the other schedule's number of blocks.
   prove other.sum(block => total(block, depths, matching)) <= other.size
 
-  same_total(ours, other, depths, matching)
+  sum_by_blocks(ours, depths.size, trip => score(trip, depths, matching))
+  sum_by_blocks(other, depths.size, trip => score(trip, depths, matching))
 }
 
-spec fn score(trip: Size, depths: [Size?], matching: Matching) -> Int {
+spec fn keeps_to(block: [Size], network: Network) -> Bool {
+  every at in 1..block.size { network.connects(block[at - 1], block[at]) }
+}
+
+spec fn score(trip: Int, depths: [Size?], matching: Matching) -> Int {
   Int(is_freed(depths, matching, trip)) - Int(is_reached(depths, trip))
 }
 
@@ -84,7 +84,7 @@ proof fn block_scores_at_most(
 ) {
   require is_exhausted(depths, network, matching)
   require every trip in block { trip < depths.size }
-  require every at in 1..block.size { network.connects(block[at - 1], block[at]) }
+  require keeps_to(block, network)
   claim total(block, depths, matching)
     <= if block.last() is some(last) { Int(is_freed(depths, matching, last)) } else { 0 }
 
@@ -100,31 +100,6 @@ proof fn chain_score(block: [Size], depths: [Size?], matching: Matching) {
     == Int(is_freed(depths, matching, block[block.size - 1])) - Int(is_reached(depths, block[0]))
 
   if block.size > 1 { chain_score(block[..block.size - 1], depths, matching) }
-}
-
-proof fn same_total(ours: [List<Size>], other: [List<Size>], depths: [Size?], matching: Matching) {
-  require has_each_trip_once(ours, depths.size), has_each_trip_once(other, depths.size)
-  claim ours.sum(block => total(block, depths, matching))
-    == other.sum(block => total(block, depths, matching))
-
-  spec our_trips = ours.flat_map(block => block)
-  spec other_trips = other.flat_map(block => block)
-
-  // Both schedules have each trip once, so one is a reordering of the other.
-  prove every trip in our_trips + other_trips {
-    our_trips.count_of(trip) == other_trips.count_of(trip)
-  } by {
-    count_by_blocks(ours, trip)
-    count_by_blocks(other, trip)  // The same holds on both sides.
-  }
-
-  permutation_sum(our_trips, other_trips, trip => score(trip, depths, matching))
-  sum_by_pieces(our_trips, ours, trip => score(trip, depths, matching))
-  sum_by_pieces(other_trips, other, trip => score(trip, depths, matching))
-}
-
-proof fn count_by_blocks(blocks: [List<Size>], trip: Size) {
-  claim blocks.flat_map(block => block).count_of(trip) == times_run(blocks, trip)
 }
 
 spec fn has_no_overlap(block: [Size], trips: [Trip]) -> Bool {

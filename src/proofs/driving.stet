@@ -48,10 +48,6 @@ spec fn is_zero_minute_network(network: Network, trips: [Trip], travel: Travel) 
   }
 }
 
-spec fn keeps_to(block: [Size], network: Network) -> Bool {
-  every at in 1..block.size { network.connects(block[at - 1], block[at]) }
-}
-
 proof fn no_empty_time(blocks: [List<Size>], zero_minute: Network, trips: [Trip], travel: Travel) {
   require travel.depot is none, is_zero_minute_network(zero_minute, trips, travel)
   require every block in blocks { can_run(block, trips, travel) }
