@@ -152,8 +152,10 @@ These were measured with every deadhead listed and `--park-after 60`:
 | 48,000 | 200 | 100 routes, every 5 minutes | 14 s | 380 MB |
 | 100,000 | 200 | scattered trips | 2 min 5 s | 810 MB |
 
-The regular routes and all the deadheads come from routes.sh in REVIEWS.md. On other machines, its
-two days of 20,000 trips have taken 16 to 40 seconds among 200 places, and 46 to 121 among 500.
+`bench/routes.sh 100 12` writes the day of 100 routes with a bus every 12 minutes, and
+`bench/routes.sh 100 12 20000` writes 20,000 scattered trips among the same places. On other
+machines, the two regular days of 20,000 trips have taken 10 to 40 seconds among 200 places, and 46
+to 121 among 500.
 
 Of 24 kinds of day with 6,000 trips among 60 places, each with `--park-after` at 0, 60 and 400 and
 without it, the slowest took about a second.
