@@ -34,8 +34,6 @@ These are the ones that neither SPEC.md nor README.md gives.
 - A column that's needed may be in the header only once. Every row has as many cells as the header.
 - A trip's id, a deadhead's pair of places and a layover's place may each be listed only once, even
   with the same values. Trip ids are shared by all the trip files.
-- Deadheads and layovers are whole minutes. They and the times can't exceed 2^32 - 1 seconds,
-  though a pull-in may end later than that.
 - Only the first mistake is reported. The trip files are read in the order given, then the deadheads
   and then the layovers, each from the top.
 - A file with a header and no trips is a day that needs 0 buses.
@@ -45,7 +43,6 @@ These are the ones that neither SPEC.md nor README.md gives.
 ### Blocks
 
 - A connection that fits to the second is allowed, and there's no limit on a wait.
-- Deadheads aren't chained, except for a pull-in and a pull-out through the depot.
 - A block's last trip has no layover, and a bus that's parked takes no second one at the depot.
 - A time that's listed from the depot to itself applies to each pull-out for a trip that starts
   there, and to each pull-in after one that ends there.

@@ -1,8 +1,25 @@
 # blocks
 
-How many buses does a timetable need? `blocks` chains one service day's trips into the fewest
-vehicle blocks, by maximum bipartite matching, and prints each block with its layovers, empty runs
-and waits. Given a depot, it also finds the least empty driving.
+How many buses does a timetable need? `blocks` is a command for transit schedulers. It reads one
+service day's trips, chains them together for the fewest possible buses, and prints each bus's day.
+If you name a depot, it also finds the least empty driving for that many buses.
+
+This page and the report use a few of a scheduler's words:
+
+- A **trip** carries passengers from one place to another, at the times in the timetable.
+- A **block** is one bus's work for the day, so the number of blocks is the size of the fleet.
+- A **deadhead** is a drive without passengers from one place to another. You say how long each one
+  takes, and the report calls it an `empty run`.
+- A **layover** is the pause that a bus has to take after a trip, before it goes on. Any time that's
+  left over until its next trip is a `wait`.
+- A **depot** is the garage where buses start and end the day. A **pull-out** is a drive from the
+  depot to the start of a trip, and a **pull-in** is a drive back from the end of one.
+
+A bus can run one trip after another only if there's time for both the layover and the deadhead.
+
+## Running it
+
+From the top of this project, build the command with Stet, and run it on the files in example/:
 
     stet release -o out/blocks
     out/blocks example/trips.csv --deadheads example/deadheads.csv --layovers example/layovers.csv --layover 5
@@ -28,9 +45,14 @@ Block 2: 06:20 to 08:10, 2 trips, 20 min empty
 Minimum fleet: 2 buses for 6 trips, 20 min empty
 ```
 
+Without a depot, a block runs from its first trip to its last. A row gives the start, the end and
+the length of one thing that the bus does, and the last line gives the answer. Times go on past
+24:00, so 25:10 is late in the same service day. Only the trip file is required, and `out/blocks
+--help` lists the options.
+
 ## The files
 
-Each is UTF-8 CSV with a header, and a row on each line, so a cell can't have a line break. The
+Each file is UTF-8 CSV with a header, and a row on each line, so a cell can't have a line break. The
 columns may be in any order, and others are ignored.
 
 | File | Columns | A row |
@@ -42,54 +64,18 @@ columns may be in any order, and others are ignored.
 - Times are H:MM or H:MM:SS, and go on past 24:00. A trip has to end later than it starts.
 - A deadhead is for one direction. If it's missing or blank, a bus can't make that drive. Staying
   in one place takes no time, unless you list a time from that place to itself.
-- A layover belongs to the place where a trip ends, and comes on top of any deadhead. Places that
+- A layover belongs to the place where a trip ends, and comes before any deadhead. Places that
   aren't listed get `--layover MINUTES`, or 0.
-- Names have to match exactly. You get a warning about any place that has a deadhead or a layover,
-  but no trip, unless it's the depot.
-- You also get one about trips' places that differ only in case, spacing, invisible characters or
-  how an accent is stored. It disregards all spaces and control characters, and counts `I`, `i`, `İ`
-  and `ı` as one letter. Other accents and punctuation tell names apart, so `Pena` and `Peña` get no
-  warning, and nor do `Bay 1` and `Bay-1`.
+- Names have to match exactly, in all the files and after `--depot`.
 
-After those warnings, on standard error, comes one for each place that nothing leads to or from,
-since it may be a typo that costs a bus:
-
-    blocks: warning: no trip or deadhead leads to "Airprot" (trip 102)
-    blocks: warning: no trip or deadhead leads from "Centrl" (trip 102)
-
-- Nothing leads to a place if trips start there, but none ends there and no deadhead goes there from
-  another place. Nothing leads from a place if trips end there, but none starts there and no
-  deadhead goes from there to another place.
-- A deadhead with blank minutes doesn't count. One of 0 minutes does, and so does one whose other
-  place has no trips. Layovers and times of day don't matter. All the trip files count together, and
-  the rule applies without `--deadheads` too.
-- A line names the place's earliest trip, or of those that tie, the one listed first. The lines come
-  in that order of their trips, with a trip's start before its end.
-
-A warning never changes the blocks, the report or the exit code. Some mistakes aren't caught:
-
-- A typo that both starts and ends trips escapes this warning.
-- A file that was cut short can pass for a whole one, with a last deadhead of 20 minutes read as 2.
-- A trip after midnight has to be written as 24:10, not 0:10, which is taken as early in the day.
-
-Without a depot, the fleet is the minimum, but the empty running may not be. If the smallest fleet
-can run with 0 min empty, it does. If it needs no empty run at all, not even one of 0 minutes, it
-gets none.
-
-The exit code is 1 for a mistake in a file, 2 for a wrong command line or a file that can't be read,
-and 3 if the output couldn't be written. A closed pipe, as with `| head`, gives 141.
-
-With a deadhead for every pair of places and no depot, a day of 20,000 trips among 200 places takes
-up to a second. One of 100,000 trips takes 2 to 10 seconds, or up to 40 among 1,000 places. That was
-measured with drives on a map, a flat time, times by zone and one-way trips along a corridor. The
-order of the deadheads' rows makes little difference to the time, but can change which trips share a
-bus.
+A mistake in a file stops the run. No blocks are printed, and the message names the file and the
+line.
 
 ## A depot
 
 With `--depot PLACE`, every bus starts and ends its day there. The schedule has the fewest buses,
 and among those that do, the least empty time: empty runs, pull-outs and pull-ins. A bus is never
-added to save driving. There's one depot, with no limit on its room.
+added to save driving.
 
     out/blocks example/trips.csv --deadheads example/depot_deadheads.csv --layovers example/layovers.csv --layover 5 --depot Garage --park-after 60
 
@@ -136,30 +122,6 @@ blocks are printed, the exit code is 1, and the first that's missing is named af
 
     blocks: no deadhead from "Garage" to "Harbor" (trip 201)
 
-A depot takes longer, and the time grows with about the square of the number of trips. The number of
-places and the timetable matter too, so two days with as many trips can take very different times.
-These were measured with every deadhead listed and `--park-after 60`:
-
-| Trips | Places | Timetable | Time | Memory |
-|-:|-:|-|-:|-:|
-| 6,000 | 60 | scattered trips | 0.7 s | 16 MB |
-| 6,000 | 60 | 30 routes, every 12 minutes | 0.5 s | 16 MB |
-| 20,000 | 200 | scattered trips | 10 s | 170 MB |
-| 20,000 | 200 | 100 routes, every 12 minutes | 20 s | 240 MB |
-| 20,000 | 500 | scattered trips | 15 s | 350 MB |
-| 20,000 | 500 | 250 routes, every 30 minutes | 60 s | 410 MB |
-| 48,000 | 200 | scattered trips | 44 s | 410 MB |
-| 48,000 | 200 | 100 routes, every 5 minutes | 14 s | 380 MB |
-| 100,000 | 200 | scattered trips | 2 min 5 s | 810 MB |
-
-`bench/routes.sh 100 12` writes the day of 100 routes with a bus every 12 minutes, and
-`bench/routes.sh 100 12 20000` writes 20,000 scattered trips among the same places. On other
-machines, the two regular days of 20,000 trips have taken 10 to 40 seconds among 200 places, and 46
-to 121 among 500.
-
-Of 24 kinds of day with 6,000 trips among 60 places, each with `--park-after` at 0, 60 and 400 and
-without it, the slowest took about a second.
-
 ## Times with am and pm
 
 With `--am-pm`, each heading and row is on the twelve-hour clock, with or without a depot.
@@ -187,16 +149,111 @@ Block 2: 6:20 am to 8:10 am, 2 trips, 20 min empty
 Minimum fleet: 2 buses for 6 trips, 20 min empty
 ```
 
-- 16:35 is `4:35 pm`, 21:55:01 is `9:55:01 pm`, noon is `12:00 pm` and 00:10 is `12:10 am`.
-- A time from 24:00 on also says its day, so that it can't be taken for that morning: 25:10 is
-  `1:10 am (+1 day)`, and 49:10 is `1:10 am (+2 days)`. A pull-out ten minutes before 0:00 is
+- The hour has no leading zero, and seconds are shown unless they're 0. So 16:35 is `4:35 pm`,
+  21:55:01 is `9:55:01 pm`, noon is `12:00 pm` and 00:10 is `12:10 am`.
+- A time from 24:00 on also says its day, so that it can't be taken for that morning: 24:00 is
+  `12:00 am (+1 day)`, and 49:10 is `1:10 am (+2 days)`. A pull-out ten minutes before 0:00 is
   `11:50 pm (-1 day)`.
-- The blocks, rows, lengths, totals, warnings and messages stay the same. So do the files: `4:35 pm`
-  in a trip file is still a mistake.
+- The option changes nothing else. In a trip file, `4:35 pm` is a mistake even with `--am-pm`.
 
-## How sure it is
+## Warnings
 
-The proofs are about runs that finish, and they trust Stet's compiler and libraries.
+A mistyped name can cost a bus, so the command warns of three things, on standard error and in this
+order. A warning never changes the blocks, the report or the exit code.
+
+**Places with no trip.** One line names every place that has a deadhead or a layover, but no trip,
+unless it's the depot.
+
+    blocks: warning: no trip starts or ends at "Pier", "Zoo"
+
+**Places that look alike.** There's a line for each group of trips' places that differ only in case,
+spacing, invisible characters or how an accent is stored.
+
+    blocks: warning: these look alike, but count as different places: "Bay 1" (trip 1), "Bay1" (trip 3)
+
+This disregards all spaces and control characters, and counts `I`, `i`, `İ` and `ı` as one letter.
+Other accents and punctuation tell names apart, so `Pena` and `Peña` get no warning, and nor do
+`Bay 1` and `Bay-1`.
+
+**Dead ends.** There's a line for each place that nothing leads to or from.
+
+    blocks: warning: no trip or deadhead leads to "Airprot" (trip 102)
+    blocks: warning: no trip or deadhead leads from "Centrl" (trip 102)
+
+- Nothing leads to a place if trips start there, but none ends there and no deadhead goes there from
+  another place. Nothing leads from a place if trips end there, but none starts there and no
+  deadhead goes from there to another place.
+- A deadhead with blank minutes doesn't count. One of 0 minutes does, and so does one whose other
+  place has no trips. Layovers and times of day don't matter. All the trip files count together, and
+  the rule applies without `--deadheads` too.
+- A line names the place's earliest trip, or of those that tie, the one listed first. The lines come
+  in that order of their trips, with a trip's start before its end.
+
+## Exit codes
+
+| Code | Meaning |
+|-:|-|
+| 0 | The blocks were printed, with or without warnings. |
+| 1 | A file has a mistake, or a drive from or to the depot is missing. |
+| 2 | The command line is wrong, or a file can't be read. |
+| 3 | The output couldn't be written. |
+| 141 | The output went to a pipe that was closed, as with `\| head`. |
+
+## Limits
+
+Without a depot, the fleet is the minimum, but the empty time may be far above the least. If the
+smallest fleet can run with 0 min empty, it does. If it needs no empty run at all, not even one of
+0 minutes, it gets none.
+
+There can be only one depot, and it has no limit on its room.
+
+Deadheads and layovers are whole minutes. They and the trips' times can't exceed 2^32 - 1 seconds,
+which is 136 years, though a pull-in may end later than that.
+
+Some mistakes aren't caught:
+
+- A typo that both starts and ends trips isn't a dead end, so it escapes that warning.
+- A file that was cut short can pass for a whole one, with a last deadhead of 20 minutes read as 2.
+- A trip after midnight has to be written as 24:10, not 0:10, which is taken as early in the day.
+- A deadhead that's listed only the other way, or only as two legs, can cost a bus with no warning.
+  A bus never chains two drives, except for a pull-in and a pull-out.
+
+## How long it takes
+
+Without a depot, and with a deadhead for every pair of places, a day of 20,000 trips among 200
+places takes up to a second. One of 100,000 trips takes 2 to 10 seconds, or up to 40 among 1,000
+places. That was measured with drives on a map, a flat time, times by zone and one-way trips along a
+corridor. The order of the deadheads' rows makes little difference to the time, but can change which
+trips share a bus.
+
+A depot takes longer, and the time grows with about the square of the number of trips. The number of
+places and the timetable matter too, so two days with as many trips can take very different times.
+These were measured with every deadhead listed and `--park-after 60`:
+
+| Trips | Places | Timetable | Time | Memory |
+|-:|-:|-|-:|-:|
+| 6,000 | 60 | scattered trips | 0.7 s | 16 MB |
+| 6,000 | 60 | 30 routes, every 12 minutes | 0.5 s | 16 MB |
+| 20,000 | 200 | scattered trips | 10 s | 170 MB |
+| 20,000 | 200 | 100 routes, every 12 minutes | 20 s | 240 MB |
+| 20,000 | 500 | scattered trips | 15 s | 350 MB |
+| 20,000 | 500 | 250 routes, every 30 minutes | 60 s | 410 MB |
+| 48,000 | 200 | scattered trips | 44 s | 410 MB |
+| 48,000 | 200 | 100 routes, every 5 minutes | 14 s | 380 MB |
+| 100,000 | 200 | scattered trips | 2 min 5 s | 810 MB |
+
+`bench/routes.sh 100 12` writes the day of 100 routes with a bus every 12 minutes, and
+`bench/routes.sh 100 12 20000` writes 20,000 scattered trips among the same places. On other
+machines, the two regular days of 20,000 trips have taken 10 to 40 seconds among 200 places, and 46
+to 121 among 500.
+
+Of 24 kinds of day with 6,000 trips among 60 places, each with `--park-after` at 0, 60 and 400 and
+without it, the slowest took about a second.
+
+## What is proved and what is only tested
+
+Stet's compiler proves claims that are written beside the code, and a proved claim holds for every
+input. The proofs are about runs that finish, and they trust Stet's compiler and libraries.
 
 **Proved about the files** (src/rows.stet, and src/input.stet against src/layouts.stet):
 
@@ -248,13 +305,13 @@ same way if one didn't.
   That proof stops at the table's cells. Lining them up is left to a library, and is only tested.
   So is spelling that doesn't change a time's meaning, such as a leading zero or seconds of `:00`.
 
-**Proved about places that nothing leads to or from** (src/warnings/dead_ends.stet against src/rules.stet):
+**Proved about dead ends** (src/warnings/dead_ends.stet against src/rules.stet):
 
-- Every such place is found, once, and no other. Each comes with its earliest trip, and they're in
-  the order of those trips, with a trip's start before its end.
-- No connection that a bus could make between two trips begins or ends at such a place.
-- The command logs as many lines for them as there are places (src/main.stet). What each line says is
-  only tested.
+- Every dead end is found, once, and no other place. Each comes with its earliest trip, and they're
+  in the order of those trips, with a trip's start before its end.
+- No connection that a bus could make between two trips begins or ends at a dead end.
+- The command logs one line for each of them (src/warnings.stet and src/main.stet). What each line
+  says is only tested.
 
 **Proved about the command** (src/main.stet and src/depot.stet):
 
@@ -268,17 +325,38 @@ same way if one didn't.
 
 **Only tested:**
 
-- Reading the command line.
-- That trips which start together stay in the order listed. That breaks ties in the order of the
+- Reading the command line is only tested.
+- So is keeping trips which start together in the order listed. That breaks ties in the order of the
   blocks, in the warnings, and in which missing drive is named.
-- The report's trip ids, places, labels, lengths and totals.
-- The text of a message, including the file and line that it shows, and which exit code goes with it.
-- The warnings of places that have no trip or that look alike, and carrying on when a warning can't
-  be written.
-- That a fleet which needs no empty run gets none, not even one of 0 minutes.
-- That runs with and without `--am-pm` differ only in how their times are written and lined up.
-- Speed, and that a run finishes without crashing.
+- The report's trip ids, places, labels, lengths and totals are only tested.
+- The text of a message is only tested, including the file and line that it shows, and which exit
+  code goes with it.
+- Finding the places that have no trip or that look alike is only tested, and so is carrying on when
+  a warning can't be written.
+- It's only tested that a fleet which needs no empty run gets none, not even one of 0 minutes.
+- It's only tested that runs with and without `--am-pm` differ in nothing but how their times are
+  written and lined up.
+- Speed is only tested, and so is finishing a run without crashing.
 
 The tests compare fleets, and a depot's empty time, with an exhaustive search and with textbook
 algorithms. They also compare whole reports and warnings with a model's on generated files, run
 100,000 trips whose minimum is known, and check every row for 6,000 trips from a depot.
+
+## Working on it
+
+`stet prove --thorough` proves the claims, and `stet test --thorough --scripts` runs all the tests.
+NOTES.md has the rules that must always hold, and the finer points that this page leaves out.
+
+| Where | What's there |
+|-|-|
+| src/main.stet | The command line, the files and the exit codes |
+| src/input.stet, src/rows.stet, src/clock.stet | Reading the files, and reading and writing times |
+| src/warnings.stet, src/warnings/ | The warnings |
+| src/blocks.stet | Building the blocks, by one of the two searches |
+| src/solver.stet | The search without a depot, by maximum bipartite matching |
+| src/savings.stet, src/assignment.stet, src/certificate.stet | The search with a depot, and its check |
+| src/workday.stet, src/report.stet | Each bus's day, and the report |
+| src/rules.stet, src/layouts.stet, src/proofs/ | The rules as the claims state them, and the proofs |
+| src/model.tests, src/depot_model.tests | The slow models that the tests compare with |
+| src/main.tests, src/end_to_end/ | Tests of the whole command, by subject |
+| test/ | Scripts that run the built command on real files and large days |
